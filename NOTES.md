@@ -1,0 +1,14 @@
+# Notes
+
+## Open questions about the spec
+- **What does "lose" mean when rewards aren't just won or lost?** Here a reward runs from 0 to 1, and a loss is 0. A game that pays by score can count more as a loss, with the option `losing_reward`.
+- **What is certain when a player doesn't care which move it makes?** With three players, one who has lost may pick the winner. Here an outcome is certain only if it holds whichever way such ties are broken.
+- **Are dice and hidden cards in scope?** We took the user's random numbers to be for the playouts. So a move has one effect, and everybody sees the whole position.
+
+## Rules that must always hold
+1. A node's visits equal its children's visits plus the playouts that stopped there.
+2. A move proven to lose is never recommended while another is unproven or better.
+3. Advancing to a child keeps that child's statistics unchanged.
+4. An outcome that's marked as certain is what best play really gives, however ties are broken.
+5. The recommended move is legal, and so is each move of the expected line, which starts with it.
+6. The same game and the same random numbers give the same answers.
