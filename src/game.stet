@@ -1,0 +1,57 @@
+// What the user supplies, and the checks on its answers.
+import random
+
+// What a player gets when the game is over. A win is 1, and the worst result is 0.
+pub type Reward = F64 where 0.0 <= it <= 1.0
+
+// A position in a game, which has no chance and nothing hidden. Every line of play has to end.
+pub trait Game: Owned + Copy {
+  type Move: Owned + Copy + Equal
+
+  // How many players there are, which is asked once. They're numbered from 0.
+  player_count(self) -> Int
+
+  // Whose turn it is. Turns may go in any order. This isn't asked once the game is over.
+  player_to_move(self) -> Int
+
+  // Adds each legal move to an empty list. Adding none says that the game is over.
+  add_legal_moves(self, edit moves: List<Self.Move>)
+
+  // Makes one of the legal moves.
+  play(edit self, move: Self.Move)
+
+  // What a player gets. This is only asked once the game is over.
+  reward(self, player: Int) -> Reward
+}
+
+// Where the search gets its random numbers. A `random.Rng` is one.
+pub trait RandomSource {
+  // Returns a number from 0 to `count - 1`, each equally likely. The count is at least 2.
+  number_below(edit self, count: Size) -> Int
+}
+
+pub random.Rng is RandomSource {
+  fn number_below(edit self, count: Size) -> Int { @below(count) }
+}
+
+// An answer from the user's Game or RandomSource that can't be right.
+pub type BadAnswer = random_number(Int)
+
+BadAnswer is Shown {
+  fn text(self) -> Text {
+    match self {
+      :random_number(number) => "the random number {number} is outside the range that was asked for"
+    }
+  }
+}
+
+// Picks a position in a list of `count` items.
+pub fn pick_index(edit source: any RandomSource, count: Size) -> Size fails BadAnswer {
+  require count >= 1
+  claim if succeeds { result < count }
+
+  if count == 1 { return 0 }
+  number = source.number_below(count)
+  if not 0 <= number < count { fail :random_number(number) }
+  number
+}

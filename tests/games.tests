@@ -1,0 +1,38 @@
+// Small games and random sources for the tests to share.
+import ../mcts { Game, RandomSource, Reward }
+
+// Players take turns to remove one to three stones, and whoever takes the last one wins. With two
+// players, the one who faces a multiple of four loses.
+pub data Nim { stones: Int, players: Int = 2, turn: Int = 0 }
+
+pub Nim is Game {
+  Move = Int
+
+  fn player_count(self) -> Int { @players }
+  fn player_to_move(self) -> Int { @turn % @players }
+
+  fn add_legal_moves(self, edit moves: List<Int>) {
+    for count in 1..=min(3, @stones) { moves.push(count) }
+  }
+
+  fn play(edit self, count: Int) {
+    require_legal(1 <= count <= min(3, @stones))
+    @stones -= count
+    @turn += 1
+  }
+
+  fn reward(self, player: Int) -> Reward {
+    if (@turn - 1).floor_mod(@players) == player { 1.0 } else { 0.0 }
+  }
+}
+
+fn require_legal(is_legal: Bool) {
+  if not is_legal { panic("the search played an illegal move") }
+}
+
+// Gives the same number every time, whether or not it's in range.
+pub data Stuck { number: Int }
+
+pub Stuck is RandomSource {
+  fn number_below(edit self, _count: Size) -> Int { @number }
+}
