@@ -3,8 +3,14 @@
 pub module
 
 import ./src/game
+import ./src/node
+import ./src/search
 
 pub trait Game = game.Game
 pub trait RandomSource = game.RandomSource
 pub type Reward = game.Reward
 pub type BadAnswer = game.BadAnswer
+
+pub type Search<G: Game> = search.Search<G>
+pub type Options = search.Options
+pub type Node<Move: Owned + Copy + Equal> = node.Node<Move>

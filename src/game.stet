@@ -14,7 +14,7 @@ pub trait Game: Owned + Copy {
   // Whose turn it is. Turns may go in any order. This isn't asked once the game is over.
   player_to_move(self) -> Int
 
-  // Adds each legal move to an empty list. Adding none says that the game is over.
+  // Adds each legal move, once, to an empty list. Adding none says that the game is over.
   add_legal_moves(self, edit moves: List<Self.Move>)
 
   // Makes one of the legal moves.
@@ -35,14 +35,28 @@ pub random.Rng is RandomSource {
 }
 
 // An answer from the user's Game or RandomSource that can't be right.
-pub type BadAnswer = random_number(Int)
+pub type BadAnswer = player_count(Int) | player_to_move(Int) | random_number(Int)
 
 BadAnswer is Shown {
   fn text(self) -> Text {
     match self {
+      :player_count(count) => "a game can't have {count} players"
+      :player_to_move(player) =>
+        "the game says that it's player {player}'s turn, but has no such player"
       :random_number(number) => "the random number {number} is outside the range that was asked for"
     }
   }
+}
+
+pub fn checked_player_count(position: any Game) -> Size fails BadAnswer {
+  count = position.player_count()
+  if count >= 1 and Size.of(count) is some(size) { size } else { fail :player_count(count) }
+}
+
+pub fn checked_player_to_move(position: any Game, player_count: Size) -> Size fails BadAnswer {
+  player = position.player_to_move()
+  if not 0 <= player < player_count { fail :player_to_move(player) }
+  player
 }
 
 // Picks a position in a list of `count` items.

@@ -1,0 +1,104 @@
+// How playouts are counted, and where they go.
+import random
+import ../mcts { BadAnswer, Game, Node, Options, Reward, Search }
+import ./games { Nim, Stuck }
+
+// Checks the counts of a Nim tree's nodes, from the top down.
+fn expect_visits_add_up(node: Node<Int>) {
+  var below = 0
+  for move in 1..=3 {
+    child = node.child(move) else continue
+    expect child.visits >= 1
+    below += child.visits
+    expect_visits_add_up(child)
+  }
+
+  expect node.visits == node.stopped + below
+}
+
+test "each node's visits are its children's plus those that stopped there" (
+  seed: u8,
+  playouts: u8,
+) {
+  var search = Search.new(Nim { stones: 40, players: each(1, 2, 5) }), rng = random.new(seed)
+  search.run(playouts, edit rng)
+  expect search.root.visits == playouts
+  expect_visits_add_up(search.root)
+}
+
+test "every move is tried before any is tried twice" (seed: u8) {
+  var search = Search.new(Nim { stones: 40 }), rng = random.new(seed)
+  search.run(3, edit rng)
+  expect [1, 2, 3].all(move => search.root.child(move)?.visits == 1)
+}
+
+// The first move, 0 or 1, decides what the game pays. The 60 after it change nothing, and keep the
+// search from reaching the end.
+data Levers { pulled: Int? = none, turn: Int = 0, players: Int = 1, player: Int = 0 }
+
+Levers is Game {
+  Move = Int
+
+  fn player_count(self) -> Int { @players }
+
+  fn player_to_move(self) -> Int {
+    if @turn == 0 { 0 } else { @player }
+  }
+
+  fn add_legal_moves(self, edit moves: List<Int>) {
+    if @turn <= 60 { moves.extend([0, 1]) }
+  }
+
+  fn play(edit self, move: Int) {
+    @pulled = @pulled else move
+    @turn += 1
+  }
+
+  fn reward(self, _player: Int) -> Reward {
+    if @pulled == 1 { 0.75 } else { 0.25 }
+  }
+}
+
+fn visits_to_worse_lever(options: Options) -> Int? {
+  var search = Search.new(Levers {}, options), rng = random.new(1)
+  search.run(1000, edit rng)
+  expect search.root.child(0)?.mean_reward(0) == 0.25
+  expect search.root.child(1)?.mean_reward(0) == 0.75
+  search.root.child(0)?.visits
+}
+
+test "the promising move gets most visits, and the other isn't forgotten" {
+  // UCB1 keeps the two scores level: 0.25 + sqrt(ln 1000 / n) = 0.75 + sqrt(ln 1000 / (1000 - n)).
+  expect visits_to_worse_lever(Options {}) == 21
+  expect visits_to_worse_lever(Options { exploration: 0.0 }) == 1
+}
+
+test "two short runs grow the same tree as one long one" (seed: u8, first: u8, second: u8) {
+  var whole = Search.new(Nim { stones: 30 }), split = Search.new(Nim { stones: 30 })
+  var rng = random.new(seed), same_rng = random.new(seed)
+  whole.run(Int(first) + second, edit rng)
+  split.run(first, edit same_rng)
+  split.run(second, edit same_rng)
+  expect whole.root == split.root
+}
+
+test "a game needs a player" {
+  players = each(0, -1)
+  expect Search.new(Levers { players }) fails BadAnswer.player_count(players)
+}
+
+test "a turn can't go to a player who isn't in the game" {
+  player = each(-1, 1)
+  var search = Search.new(Levers { player }), rng = random.new(1)
+  expect search.run(10, edit rng) fails BadAnswer.player_to_move(player)
+  expect search.root.visits == 2
+}
+
+test "a playout that fails isn't counted, and the search can go on" {
+  var search = Search.new(Nim { stones: 40 }), rng = random.new(1), broken = Stuck { number: 7 }
+  search.run(50, edit rng)
+  expect search.run(1, edit broken) fails BadAnswer.random_number(7)
+  search.run(50, edit rng)
+  expect search.root.visits == 100
+  expect_visits_add_up(search.root)
+}
