@@ -4,6 +4,7 @@ pub module
 
 import ./src/game
 import ./src/node
+import ./src/recommend
 import ./src/search
 
 pub trait Game = game.Game
@@ -13,4 +14,6 @@ pub type BadAnswer = game.BadAnswer
 
 pub type Search<G: Game> = search.Search<G>
 pub type Options = search.Options
+pub type IllegalMove = search.IllegalMove
 pub type Node<Move: Owned + Copy + Equal> = node.Node<Move>
+pub type MoveStats<Move: Owned + Copy + Equal> = recommend.MoveStats<Move>

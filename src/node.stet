@@ -1,6 +1,7 @@
 // The search tree, and how one playout grows it.
 import ./game { BadAnswer, Game, RandomSource, checked_player_to_move, pick_index }
 import ./playout { Playout }
+import ./recommend { MoveStats }
 
 // A position that the search has reached, with what it has learned there.
 pub type Node<Move: Owned + Copy + Equal> {
@@ -24,24 +25,62 @@ pub type Node<Move: Owned + Copy + Equal> {
 pub fn Node.mean_reward(self, player: Int) -> F64? { (try @totals.get(player)) / F64(@visits) }
 
 // Where a move leads, if it has been tried.
-pub fn Node.child(self, move: Move) -> read Node<Move>? { @children.get(try @moves.find(move)) }
+pub fn Node.child(self, move: Move) -> read Node<Move>? {
+  from self
 
-// Makes a node with no visits, whose moves are known.
-internal fn Node.opened(position: any Game of Move, player_count: Size) -> Node<Move>
+  @children.get(try @moves.find(move))
+}
+
+// The legal moves here, most visited first. Below the root, there are none until a playout has
+// gone past this node.
+pub fn Node.move_stats(self) -> List<MoveStats<Move>> {
+  var all = List.filled_by(@moves.size, index => @stats_of(index))
+  all.sort_by(stats => -stats.visits)
+  all
+}
+
+fn Node.stats_of(self, index: Size) -> MoveStats<Move> {
+  move = @moves[index]
+  child = @children.get(index) else return MoveStats { move, visits: 0, mean_reward: none }
+  MoveStats { move, visits: child.visits, mean_reward: child.mean_reward(@player) }
+}
+
+// Makes the top of a new tree.
+internal fn Node.for_position(position: any Game of Move, player_count: Size) -> Node<Move>
     fails BadAnswer {
   var node = Node<Move> {}
   node.open(position, player_count)
   node
 }
 
+// Asks the game for this node's moves, unless they're known already.
 fn Node.open(edit self, position: any Game of Move, player_count: Size) fails BadAnswer {
-  require @moves.is_empty()
+  claim @has_statistics_of(old self)
 
+  if not @moves.is_empty() { return }
   var moves = List<Move>()
   position.add_legal_moves(edit moves)
   if moves.is_empty() { return }
   @player = checked_player_to_move(position, player_count)
   @moves = moves
+}
+
+internal fn Node.has_move(self, move: Move) -> Bool { @moves.has(move) }
+
+// Replaces this node with the one that a move leads to, which stands for `next`.
+internal fn Node.descend(edit self, move: Move, next: any Game of Move, player_count: Size)
+    fails BadAnswer {
+  claim if succeeds {
+    if (old self).child(move) is some(child) { @has_statistics_of(child) } else { @visits == 0 }
+  }
+
+  if @moves.find(move) is some(index) and index < @children.size {
+    @children[index].open(next, player_count)
+    child = @children.swap_remove(index)
+    self = child
+  } else {
+    self = Node<Move>.for_position(next, player_count)
+  }
 }
 
 // Sends one playout down from this node, whose position it starts in. Nothing is counted until the
@@ -54,7 +93,7 @@ internal fn Node.visit(
 ) fails BadAnswer {
   claim @visits == old @visits + if succeeds { 1 } else { 0 }
 
-  if @moves.is_empty() and @visits > 0 { @open(playout.position, playout.rewards.size) }
+  if @visits > 0 { @open(playout.position, playout.rewards.size) }
 
   if @moves.is_empty() {
     _ = playout.finish(edit source)
@@ -86,4 +125,13 @@ fn Node.most_urgent_child(self, exploration: F64) -> Size {
     visits = F64(child.visits)
     child.totals[@player] / visits + exploration * (log_visits / visits).sqrt()
   }) else panic("a node whose moves have all been tried has a child")
+}
+
+// Whether two nodes have the same counts and rewards, and the same tree below them.
+pub spec fn Node.has_statistics_of(self, other: Node<Move>) -> Bool {
+  @visits == other.visits
+    and @stopped == other.stopped
+    and identical(@totals, other.totals)
+    and identical(@children, other.children)
+    and identical(@moves[..@children.size], other.moves[..other.children.size])
 }

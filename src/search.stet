@@ -2,6 +2,7 @@
 import ./game { BadAnswer, Game, RandomSource, checked_player_count }
 import ./node { Node }
 import ./playout { Playout }
+import ./recommend { MoveStats, recommend }
 
 type Weight = F64 where it >= 0.0 and it.is_finite()
 
@@ -18,10 +19,16 @@ pub type Search<G: Game> {
   options: Options,
 }
 
+pub data IllegalMove {}
+
+IllegalMove is Shown {
+  fn text(self) -> Text { "that move isn't legal in this position" }
+}
+
 // Starts a search from a position, with an empty tree.
 pub fn Search.new(take position: G, options: Options = Options {}) -> Search<G> fails BadAnswer {
   player_count = checked_player_count(position)
-  root = Node<G.Move>.opened(position, player_count)
+  root = Node<G.Move>.for_position(position, player_count)
   Search { position, root, player_count, options }
 }
 
@@ -32,4 +39,40 @@ pub fn Search.run(edit self, playouts: Size, edit source: any RandomSource) fail
     playout.position = @position
     @root.visit(edit playout, edit source, @options.exploration)
   }
+}
+
+// Makes a move, for whichever player's turn it is. What was learned about the position that it
+// leads to is kept, and the rest of the tree is freed.
+pub fn Search.advance(edit self, move: G.Move) fails IllegalMove | BadAnswer {
+  claim if succeeds and (old @root).child(move) is some(child) { @root.has_statistics_of(child) }
+  claim if fails { identical(self, old self) }
+
+  if not @root.has_move(move) { fail IllegalMove {} }
+  var next = copy @position
+  next.play(move)
+  @root.descend(move, next, @player_count)
+  @position = next
+}
+
+// Every legal move, with what's known about it, most visited first.
+pub fn Search.moves(self) -> List<MoveStats<G.Move>> { @root.move_stats() }
+
+// The move to play, or none if the game is over.
+pub fn Search.best_move(self) -> G.Move? { @best_move_at(@root) }
+
+// The play that the search expects: the best move, the best reply to it, and so on as far as the
+// tree goes. The later moves rest on fewer playouts.
+pub fn Search.expected_line(self) -> List<G.Move> {
+  var line = List<G.Move>(), node: read Node<G.Move> = @root
+  while @best_move_at(node) is some(move) {
+    line.push(move)
+    node = node.child(move) else break
+  }
+
+  line
+}
+
+fn Search.best_move_at(self, node: Node<G.Move>) -> G.Move? {
+  moves = node.move_stats()
+  moves[try recommend(moves)].move
 }

@@ -94,6 +94,14 @@ test "a turn can't go to a player who isn't in the game" {
   expect search.root.visits == 2
 }
 
+test "advancing to such a turn is refused, and changes nothing" {
+  var search = Search.new(Levers { player: 1 }), rng = random.new(1)
+  search.run(each(0, 2), edit rng)
+  before = search.root
+  expect search.advance(0) fails BadAnswer.player_to_move(1)
+  expect search.root == before and search.position.turn == 0
+}
+
 test "a playout that fails isn't counted, and the search can go on" {
   var search = Search.new(Nim { stones: 40 }), rng = random.new(1), broken = Stuck { number: 7 }
   search.run(50, edit rng)
