@@ -2,6 +2,7 @@
 
 pub module
 
+import ./src/bounds
 import ./src/game
 import ./src/node
 import ./src/recommend
@@ -17,3 +18,4 @@ pub type Options = search.Options
 pub type IllegalMove = search.IllegalMove
 pub type Node<Move: Owned + Copy + Equal> = node.Node<Move>
 pub type MoveStats<Move: Owned + Copy + Equal> = recommend.MoveStats<Move>
+pub type Bounds = bounds.Bounds

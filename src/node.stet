@@ -1,4 +1,5 @@
 // The search tree, and how one playout grows it.
+import ./bounds { Bounds, bounds_of_bystander, bounds_of_mover, unproven }
 import ./game { BadAnswer, Game, RandomSource, checked_player_to_move, pick_index }
 import ./playout { Playout }
 import ./recommend { MoveStats }
@@ -11,6 +12,8 @@ pub type Node<Move: Owned + Copy + Equal> {
   pub readonly stopped: Int = 0,
   // The sum of each player's rewards from those visits. It's empty until the first.
   totals: List<F64> = [],
+  // Each player's bounds. It's empty until something is proven, here or in a child.
+  proven: List<Bounds> = [],
   // The legal moves, and whose they are. Most nodes are visited only once, so these aren't asked
   // for until the second visit.
   moves: List<Move> = [],
@@ -23,6 +26,14 @@ pub type Node<Move: Owned + Copy + Equal> {
 
 // A player's mean reward from the playouts that reached this position, if any have.
 pub fn Node.mean_reward(self, player: Int) -> F64? { (try @totals.get(player)) / F64(@visits) }
+
+// What a player is proven to get from this position, with best play.
+pub fn Node.bounds(self, player: Int) -> Bounds { @proven.get(player) else unproven }
+
+// Whether every player's reward is certain, which leaves nothing to search for.
+pub fn Node.is_solved(self) -> Bool {
+  not @proven.is_empty() and @proven.all(bounds => bounds.is_certain())
+}
 
 // Where a move leads, if it has been tried.
 pub fn Node.child(self, move: Move) -> read Node<Move>? {
@@ -41,8 +52,14 @@ pub fn Node.move_stats(self) -> List<MoveStats<Move>> {
 
 fn Node.stats_of(self, index: Size) -> MoveStats<Move> {
   move = @moves[index]
-  child = @children.get(index) else return MoveStats { move, visits: 0, mean_reward: none }
-  MoveStats { move, visits: child.visits, mean_reward: child.mean_reward(@player) }
+  child = @children.get(index)
+    else return MoveStats { move, visits: 0, mean_reward: none, bounds: unproven }
+  MoveStats {
+    move,
+    visits: child.visits,
+    mean_reward: child.mean_reward(@player),
+    bounds: child.bounds(@player),
+  }
 }
 
 // Makes the top of a new tree.
@@ -50,6 +67,10 @@ internal fn Node.for_position(position: any Game of Move, player_count: Size) ->
     fails BadAnswer {
   var node = Node<Move> {}
   node.open(position, player_count)
+  if node.moves.is_empty() {
+    node.proven = List.filled_by(player_count, player => Bounds.exactly(position.reward(player)))
+  }
+
   node
 }
 
@@ -83,20 +104,29 @@ internal fn Node.descend(edit self, move: Move, next: any Game of Move, player_c
   }
 }
 
-// Sends one playout down from this node, whose position it starts in. Nothing is counted until the
-// playout has finished, so one that fails leaves the statistics as they were.
+// Sends one playout down from this node, whose position it starts in, and returns whether this
+// node's bounds changed. Nothing is counted until the playout has finished, so one that fails
+// leaves the statistics as they were.
 internal fn Node.visit(
   edit self,
   edit playout: Playout<any Game of Move>,
   edit source: any RandomSource,
   exploration: F64,
-) fails BadAnswer {
+) -> Bool fails BadAnswer {
   claim @visits == old @visits + if succeeds { 1 } else { 0 }
 
-  if @visits > 0 { @open(playout.position, playout.rewards.size) }
+  if @visits > 0 and not @is_solved() { @open(playout.position, playout.rewards.size) }
 
-  if @moves.is_empty() {
-    _ = playout.finish(edit source)
+  var is_news = false
+  if @is_solved() {
+    playout.pay(@proven)
+    @stopped += 1
+  } else if @moves.is_empty() {
+    is_news = playout.finish(edit source) == 0
+    if is_news {
+      @proven = playout.rewards.map(reward => Bounds.exactly(reward))
+    }
+
     @stopped += 1
   } else if @children.size < @moves.size {
     next = @children.size
@@ -105,17 +135,33 @@ internal fn Node.visit(
     var child = Node<Move> {}
 
     // allow(may-not-terminate): each call is a level further down, and a new node has none below.
-    child.visit(edit playout, edit source, exploration)
+    is_news = child.visit(edit playout, edit source, exploration)
     @children.push(child)
   } else {
     index = @most_urgent_child(exploration)
     playout.position.play(@moves[index])
-    @children[index].visit(edit playout, edit source, exploration)
+    is_news = @children[index].visit(edit playout, edit source, exploration)
   }
 
   @visits += 1
   @totals.grow_to(playout.rewards.size, 0.0)
   for player, reward in playout.rewards { @totals[player] += reward }
+  if is_news and not @moves.is_empty() { @update_bounds(playout.rewards.size) } else { is_news }
+}
+
+// Works out this node's bounds from its children's, and returns whether they changed.
+fn Node.update_bounds(edit self, player_count: Size) -> Bool {
+  mover = @bounds_after_each_move(@player)
+  proven = List.filled_by(player_count, player => {
+    if player == @player { return bounds_of_mover(mover) }
+    bounds_of_bystander(mover, @bounds_after_each_move(player))
+  })
+
+  replace(edit @proven, proven) != @proven
+}
+
+fn Node.bounds_after_each_move(self, player: Size) -> List<Bounds> {
+  List.filled_by(@moves.size, index => @children.get(index)?.bounds(player) else unproven)
 }
 
 // The UCB1 rule: a move's mean reward, plus a bonus that grows while the move is neglected.
@@ -127,11 +173,12 @@ fn Node.most_urgent_child(self, exploration: F64) -> Size {
   }) else panic("a node whose moves have all been tried has a child")
 }
 
-// Whether two nodes have the same counts and rewards, and the same tree below them.
+// Whether two nodes have the same counts, rewards and bounds, and the same tree below them.
 pub spec fn Node.has_statistics_of(self, other: Node<Move>) -> Bool {
   @visits == other.visits
     and @stopped == other.stopped
     and identical(@totals, other.totals)
+    and identical(@proven, other.proven)
     and identical(@children, other.children)
     and identical(@moves[..@children.size], other.moves[..other.children.size])
 }

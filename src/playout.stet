@@ -1,4 +1,5 @@
 // Plays trial games to their end.
+import ./bounds { Bounds }
 import ./game { BadAnswer, Game, RandomSource, Reward, pick_index }
 
 // One trial game. Its lists are reused from one trial to the next.
@@ -26,4 +27,9 @@ pub fn Playout.finish(edit self, edit source: any RandomSource) -> Int fails Bad
 
   for player in 0..@rewards.size { @rewards[player] = @position.reward(player) }
   played
+}
+
+// Sets the rewards to an outcome that's certain, with no need to play.
+pub fn Playout.pay(edit self, outcome: [Bounds]) {
+  for player, bounds in outcome { @rewards[player] = bounds.low }
 }

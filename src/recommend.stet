@@ -1,4 +1,5 @@
 // Which move to play, given what the search has learned about each.
+import ./bounds { Bounds }
 
 // What's known about a move, from the side of the player who would make it.
 pub data MoveStats<Move: Owned + Copy + Equal> {
@@ -6,6 +7,7 @@ pub data MoveStats<Move: Owned + Copy + Equal> {
   visits: Int,
   // This is none until the move has been tried.
   mean_reward: F64?,
+  bounds: Bounds,
 }
 
 // Returns the position of the move to play. Visits decide, since a high mean may be the luck of a

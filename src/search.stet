@@ -32,12 +32,18 @@ pub fn Search.new(take position: G, options: Options = Options {}) -> Search<G> 
   Search { position, root, player_count, options }
 }
 
-// Grows the tree by this many playouts. Call it again to search further.
+// Grows the tree by this many playouts, or until the position is solved. Call it again to search
+// further.
 pub fn Search.run(edit self, playouts: Size, edit source: any RandomSource) fails BadAnswer {
+  claim if succeeds {
+    @root.visits == old @root.visits + playouts or @root.is_solved()
+  }
+
   var playout = Playout.new(copy @position, @player_count)
   for _ in 0..playouts {
+    if @root.is_solved() { return }
     playout.position = @position
-    @root.visit(edit playout, edit source, @options.exploration)
+    _ = @root.visit(edit playout, edit source, @options.exploration)
   }
 }
 

@@ -1,0 +1,52 @@
+// What's certain about a player's reward, and how that follows from the moves of a position.
+//
+// Best play means that each player, on its turn, makes a move that pays it the most. Nothing is
+// assumed about how it chooses among moves that pay it equally.
+import ./game { Reward }
+
+// With best play, a player gets at least `low` and at most `high`.
+pub data Bounds { low: Reward, high: Reward } where low <= high
+
+// The bounds where nothing has been proven.
+pub const unproven = Bounds { low: 0.0, high: 1.0 }
+
+pub fn Bounds.exactly(reward: Reward) -> Bounds { Bounds { low: reward, high: reward } }
+
+pub fn Bounds.is_certain(self) -> Bool { @low == @high }
+
+// The reward that a player can be sure of, given its bounds after each of its moves. A move whose
+// `high` is below this is one that best play never makes.
+pub fn assured_reward(moves: [Bounds]) -> Reward {
+  require not moves.is_empty()
+  claim (every move in moves { move.low <= result }) and any move in moves { move.low == result }
+
+  var assured = moves[0].low
+  for move in moves {
+    if move.low > assured { assured = move.low }
+  }
+
+  assured
+}
+
+// The bounds of the player whose turn it is, given its bounds after each move.
+pub fn bounds_of_mover(moves: [Bounds]) -> Bounds {
+  require not moves.is_empty()
+
+  Bounds { low: assured_reward(moves), high: bounds_of_bystander(moves, moves).high }
+}
+
+// The bounds of another player, who has to put up with any move that the mover might make. The two
+// lists have each one's bounds after the same moves.
+pub fn bounds_of_bystander(mover: [Bounds], bystander: [Bounds]) -> Bounds {
+  require not mover.is_empty(), bystander.size == mover.size
+
+  assured = assured_reward(mover)
+  var low: Reward = 1.0, high: Reward = 0.0
+  for index, bounds in bystander {
+    if mover[index].high < assured { continue }
+    if bounds.low < low { low = bounds.low }
+    if bounds.high > high { high = bounds.high }
+  }
+
+  Bounds { low, high }
+}
