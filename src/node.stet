@@ -116,37 +116,75 @@ internal fn Node.visit(
   claim @visits == old @visits + if succeeds { 1 } else { 0 }
 
   if @visits > 0 and not @is_solved() { @open(playout.position, playout.rewards.size) }
+  is_news = if @moves.is_empty() or @is_solved() {
+    @stop_playout(edit playout, edit source)
+  } else {
+    // allow(may-not-terminate): each call is a level further down, and a new node has none below.
+    @pass_playout_down(edit playout, edit source, exploration)
+  }
+
+  @totals.grow_to(playout.rewards.size, 0.0)
+  for player, reward in playout.rewards { @totals[player] += reward }
+  is_news
+}
+
+// A visit that leaves the tree here.
+fn Node.stop_playout(
+  edit self,
+  edit playout: Playout<any Game of Move>,
+  edit source: any RandomSource,
+) -> Bool fails BadAnswer {
+  claim @visits == old @visits + if succeeds { 1 } else { 0 }
+
+  var is_ending = false
+  if @is_solved() { playout.pay(@proven) } else { is_ending = playout.finish(edit source) == 0 }
+  if is_ending {
+    @proven = playout.rewards.map(reward => Bounds.exactly(reward))
+  }
+
+  @stopped += 1
+  @visits += 1
+  is_ending
+}
+
+// A visit that goes on to a child, which is a new one if any move is untried.
+fn Node.pass_playout_down(
+  edit self,
+  edit playout: Playout<any Game of Move>,
+  edit source: any RandomSource,
+  exploration: F64,
+) -> Bool fails BadAnswer {
+  claim @visits == old @visits + if succeeds { 1 } else { 0 }
+
+  index = if @children.size < @moves.size {
+    @children.size
+  } else {
+    @most_urgent_child(exploration)
+  }
 
   var is_news = false
-  if @is_solved() {
-    playout.pay(@proven)
-    @stopped += 1
-  } else if @moves.is_empty() {
-    is_news = playout.finish(edit source) == 0
-    if is_news {
-      @proven = playout.rewards.map(reward => Bounds.exactly(reward))
-    }
-
-    @stopped += 1
-  } else if @children.size < @moves.size {
-    next = @children.size
-    @moves.swap(next, next + pick_index(edit source, @moves.size - next))
-    playout.position.play(@moves[next])
+  if index == @children.size {
+    @moves.swap(index, index + pick_index(edit source, @moves.size - index))
+    playout.position.play(@moves[index])
     var child = Node<Move> {}
-
-    // allow(may-not-terminate): each call is a level further down, and a new node has none below.
     is_news = child.visit(edit playout, edit source, exploration)
     @children.push(child)
   } else {
-    index = @most_urgent_child(exploration)
     playout.position.play(@moves[index])
     is_news = @children[index].visit(edit playout, edit source, exploration)
   }
 
   @visits += 1
-  @totals.grow_to(playout.rewards.size, 0.0)
-  for player, reward in playout.rewards { @totals[player] += reward }
-  if is_news and not @moves.is_empty() { @update_bounds(playout.rewards.size) } else { is_news }
+  if is_news { is_news = @update_bounds(playout.rewards.size) }
+
+  // Playouts go where there's something to learn, but a player wouldn't pass up a solved move for
+  // one that looks worse. If that counted, an opponent with a draw in hand would seem to lose.
+  if @best_solved_child() is some(solved)
+      and solved.bounds(@player).low > @children[index].estimate(@player) {
+    playout.pay(solved.proven)
+  }
+
+  is_news
 }
 
 // Works out this node's bounds from its children's, and returns whether they changed.
@@ -164,13 +202,28 @@ fn Node.bounds_after_each_move(self, player: Size) -> List<Bounds> {
   List.filled_by(@moves.size, index => @children.get(index)?.bounds(player) else unproven)
 }
 
-// The UCB1 rule: a move's mean reward, plus a bonus that grows while the move is neglected.
+// The UCB1 rule: a move's estimate, plus a bonus that grows while the move is neglected. Moves that
+// are proven worse than another are left out, and so are solved ones, unless only those remain.
 fn Node.most_urgent_child(self, exploration: F64) -> Size {
+  assured = if @proven.is_empty() { 0.0 } else { @proven[@player].low }
   log_visits = F64(@visits).ln()
   @children.find_max_by(child => {
-    visits = F64(child.visits)
-    child.totals[@player] / visits + exploration * (log_visits / visits).sqrt()
+    bonus = exploration * (log_visits / F64(child.visits)).sqrt()
+    (child.bounds(@player).high >= assured, not child.is_solved(), child.estimate(@player) + bonus)
   }) else panic("a node whose moves have all been tried has a child")
+}
+
+// A solved child that pays the mover all that it can be sure of here.
+fn Node.best_solved_child(self) -> read Node<Move>? {
+  if @proven.is_empty() { return none }
+  assured = @proven[@player].low
+  @children.first_where(child => child.is_solved() and child.bounds(@player).low == assured)
+}
+
+// A player's mean reward at a node that has been visited, corrected by what's proven.
+fn Node.estimate(self, player: Size) -> F64 {
+  bounds = @bounds(player)
+  (@totals[player] / F64(@visits)).clamp(bounds.low, bounds.high)
 }
 
 // Whether two nodes have the same counts, rewards and bounds, and the same tree below them.

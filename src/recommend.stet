@@ -1,5 +1,6 @@
 // Which move to play, given what the search has learned about each.
-import ./bounds { Bounds }
+import ./bounds { Bounds, assured_reward }
+import ./game { Reward }
 
 // What's known about a move, from the side of the player who would make it.
 pub data MoveStats<Move: Owned + Copy + Equal> {
@@ -10,10 +11,54 @@ pub data MoveStats<Move: Owned + Copy + Equal> {
   bounds: Bounds,
 }
 
-// Returns the position of the move to play. Visits decide, since a high mean may be the luck of a
-// few playouts.
-pub fn recommend<Move: Owned + Copy + Equal>(moves: [MoveStats<Move>]) -> Size? {
-  claim if result is some(index) { index < moves.size } else { moves.is_empty() }
+// Returns the position of the move to play. It's the safest move, unless the most visited of those
+// that could pay more has paid more on average.
+pub fn recommend<Move: Owned + Copy + Equal>(
+  moves: [MoveStats<Move>],
+  losing_reward: Reward,
+) -> Size? {
+  claim if result is some(index) {
+    index < moves.size and is_defensible(moves[index], moves, losing_reward)
+  } else {
+    moves.is_empty()
+  }
 
-  moves.find_max_by(stats => (stats.visits, stats.mean_reward else 0.0))
+  if moves.is_empty() { return none }
+  assured = assured_reward(moves.map(stats => stats.bounds))
+  has_hope = moves.any(stats => stats.bounds.high > losing_reward)
+
+  var safest: Size? = none, boldest: Size? = none
+  for index, stats in moves {
+    if has_hope and stats.bounds.high <= losing_reward { continue }
+    if stats.bounds.low == assured and outranks(stats, moves, safest) { safest = index }
+    if stats.bounds.high > assured and outranks(stats, moves, boldest) { boldest = index }
+  }
+
+  bold = boldest else return safest
+  if moves[bold].mean_reward is some(mean) and mean > assured { bold } else { safest else bold }
+}
+
+// Visits come first, since a high mean may be the luck of a few playouts.
+fn outranks<Move: Owned + Copy + Equal>(
+  stats: MoveStats<Move>,
+  moves: [MoveStats<Move>],
+  leader: Size?,
+) -> Bool {
+  other = moves[leader else return true]
+  if stats.visits != other.visits { return stats.visits > other.visits }
+  (stats.mean_reward else 0.0) > (other.mean_reward else 0.0)
+}
+
+// Nothing that's proven speaks against choosing this move.
+pub spec fn is_defensible<Move: Owned + Copy + Equal>(
+  chosen: MoveStats<Move>,
+  moves: [MoveStats<Move>],
+  losing_reward: Reward,
+) -> Bool {
+  every other in moves {
+    // It's proven to lose only if every move is.
+    (chosen.bounds.high > losing_reward or other.bounds.high <= losing_reward)
+      // It could pay more than any other move is sure to, or else it's sure to pay as much.
+      and (chosen.bounds.high > other.bounds.low or chosen.bounds.low >= other.bounds.low)
+  }
 }

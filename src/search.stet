@@ -1,14 +1,17 @@
 // A game's current position, and the tree that has grown from it.
-import ./game { BadAnswer, Game, RandomSource, checked_player_count }
+import ./game { BadAnswer, Game, RandomSource, Reward, checked_player_count }
 import ./node { Node }
 import ./playout { Playout }
-import ./recommend { MoveStats, recommend }
+import ./recommend { MoveStats, is_defensible, recommend }
 
 type Weight = F64 where it >= 0.0 and it.is_finite()
 
 pub data Options {
   // How strongly neglected moves are favored over promising ones. This is UCB1's constant.
   exploration: Weight = 1.0,
+  // The highest reward that counts as a loss. A move that's proven to pay no more than this is only
+  // recommended if every move is. Raise it for a game in which a narrow loss pays more than a rout.
+  losing_reward: Reward = 0.0,
 }
 
 pub type Search<G: Game> {
@@ -60,11 +63,24 @@ pub fn Search.advance(edit self, move: G.Move) fails IllegalMove | BadAnswer {
   @position = next
 }
 
-// Every legal move, with what's known about it, most visited first.
+// Every legal move, with what's known about it, most visited first. The first needn't be the best,
+// since a move gets no more visits once it's solved.
 pub fn Search.moves(self) -> List<MoveStats<G.Move>> { @root.move_stats() }
 
 // The move to play, or none if the game is over.
-pub fn Search.best_move(self) -> G.Move? { @best_move_at(@root) }
+pub fn Search.best_move(self) -> G.Move? {
+  spec moves = @moves()
+
+  claim if result is some(move) {
+    any stats in moves {
+      stats.move == move and is_defensible(stats, moves, @options.losing_reward)
+    }
+  } else {
+    moves.is_empty()
+  }
+
+  @best_move_at(@root)
+}
 
 // The play that the search expects: the best move, the best reply to it, and so on as far as the
 // tree goes. The later moves rest on fewer playouts.
@@ -80,5 +96,5 @@ pub fn Search.expected_line(self) -> List<G.Move> {
 
 fn Search.best_move_at(self, node: Node<G.Move>) -> G.Move? {
   moves = node.move_stats()
-  moves[try recommend(moves)].move
+  moves[try recommend(moves, @options.losing_reward)].move
 }

@@ -1,6 +1,6 @@
 // What's marked as certain, compared with a search of the whole game.
 import random
-import ../mcts { Bounds, Node, Search }
+import ../mcts { Bounds, Node, Options, Reward, Search }
 import ./games { Nim }
 import ./model { Maze, Script, Spot }
 
@@ -34,7 +34,7 @@ test "best play stays within every node's bounds, all through a game" (maze: Maz
 }
 
 test "a small game is solved, and the search then stops" {
-  stones = each(1..=3)
+  stones = each(1..=12)
   var search = Search.new(Nim { stones }), rng = random.new(1)
   search.run(1_000_000_000_000, edit rng)
   expect search.root.is_solved()
@@ -53,4 +53,67 @@ test "when a loser picks the winner, only its own loss is certain" {
   expect search.root.bounds(2) == Bounds.exactly(0.0)
   expect search.root.bounds(0) == Bounds { low: 0.0, high: 1.0 }
   expect search.root.mean_reward(0) == 0.5 and not search.root.is_solved()
+}
+
+fn count_positions(spot: Spot) -> Int {
+  1 + spot.moves().sum(move => count_positions(spot.after(move)))
+}
+
+test "a two-player game is solved in no more playouts than it has positions" (
+  maze: Maze,
+  seed: u8,
+) {
+  start = Maze { ..maze, players: 2, payment: :one_winner }.start()
+  var search = Search.new(start), rng = random.new(seed)
+  search.run(count_positions(start), edit rng)
+  expect search.root.is_solved()
+  expect start.outcomes() == [[F64(search.root.bounds(0).low), F64(search.root.bounds(1).low)]]
+}
+
+test "with enough playouts, a reward that no tie can change is proven" (maze: Maze, seed: u8) {
+  start = Maze { ..maze, depth: min(maze.depth, 2) }.start()
+  var search = Search.new(start), rng = random.new(seed)
+  search.run(500, edit rng)
+  if start.moves().all(move => start.after(move).outcomes().size == 1)
+      and start.outcomes().size == 1 {
+    expect search.root.is_solved()
+  }
+}
+
+// A line of forced moves, which takes that many playouts to solve.
+fn delayed(moves: Int, ending: Script) -> Script {
+  if moves == 0 { ending } else { :turn(0, [delayed(moves - 1, ending)]) }
+}
+
+test "an opponent with a draw in hand doesn't seem to lose" (seed: u8) {
+  reply = Script.turn(1, [:ending([0.5, 0.5]), delayed(60, :ending([1.0, 0.0]))])
+  var search = Search.new(Script.turn(0, [reply])), rng = random.new(seed)
+  search.run(50, edit rng)
+  expect search.root.child(0)?.child(0)?.visits == 1
+
+  // Only the first playout, and the first try of the losing reply, can have counted as wins.
+  expect search.moves()[0].mean_reward is some(mean) and [0.5, 0.51, 0.52].has(mean)
+}
+
+test "a solved game is played perfectly, to the end of its expected line" (maze: Maze, seed: u8) {
+  var search = Search.new(maze.start()), rng = random.new(seed), spot = maze.start()
+  search.run(400, edit rng)
+  if not search.root.is_solved() { return }
+  for move in search.expected_line() { spot = spot.after(move) }
+  expect spot.moves().is_empty() and spot.outcomes() == maze.start().outcomes()
+}
+
+test "a move that's proven to lose is only recommended if all are" (maze: Maze, seed: u8) {
+  losing_reward = each(Reward(0.0), Reward(0.5))
+  var search = Search.new(maze.start(), Options { losing_reward }), rng = random.new(seed)
+  for _ in 0..60 {
+    best = search.best_move() else return
+    mover = search.position.mover()
+    hopeful = search.position.moves().filter(move => {
+      (search.root.child(move)?.bounds(mover).high else 1.0) > losing_reward
+    })
+
+    expect hopeful.is_empty() or hopeful.has(best)
+    search.run(1, edit rng)
+  }
 }

@@ -1,0 +1,42 @@
+import ./bounds { unproven }
+
+fn sampled(visits: Int, mean: F64) -> MoveStats<Int> {
+  MoveStats { move: 0, visits, mean_reward: mean, bounds: unproven }
+}
+
+// Its playouts say the opposite of its proof, and there were this many.
+fn proven(visits: Int, reward: Reward) -> MoveStats<Int> {
+  MoveStats { move: 0, visits, mean_reward: 1.0 - reward, bounds: Bounds.exactly(reward) }
+}
+
+const untried = MoveStats { move: 0, visits: 0, mean_reward: none, bounds: unproven }
+
+test "among unproven moves, visits decide, and then the mean" {
+  expect recommend([sampled(3, 0.9), sampled(90, 0.6), untried], 0.0) == 1
+  expect recommend([sampled(5, 0.2), sampled(5, 0.4)], 0.0) == 1
+}
+
+test "a proven win is taken, however well another move has done" {
+  expect recommend([sampled(900, 1.0), proven(1, 1.0)], 0.0) == 1
+}
+
+test "a proven loss is passed over for any other move" {
+  other = each(untried, sampled(1, 0.0), proven(1, 0.1))
+  expect recommend([proven(900, 0.0), other], 0.0) == 1
+}
+
+test "a proven draw is taken unless another move has done better" {
+  expect recommend([sampled(900, 0.5), proven(1, 0.5), untried], 0.0) == 1
+  expect recommend([untried, proven(1, 0.5)], 0.0) == 1
+  expect recommend([sampled(900, 0.51), proven(1, 0.5)], 0.0) == 0
+}
+
+test "a narrow loss is passed over only if it counts as a loss" {
+  moves = [proven(9, 0.4), sampled(9, 0.1)]
+  expect recommend(moves, 0.0) == 0 and recommend(moves, 0.4) == 1
+}
+
+test "when every move loses, it takes the one that loses least, or took longest to refute" {
+  expect recommend([proven(90, 0.1), proven(3, 0.3)], 0.4) == 1
+  expect recommend([proven(3, 0.0), proven(90, 0.0)], 0.0) == 1
+}
