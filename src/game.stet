@@ -22,6 +22,11 @@ pub trait Game: Owned + Copy {
 
   // What a player gets. This is only asked once the game is over.
   reward(self, player: Int) -> Reward
+
+  // Whether knowing that one player gets 1 tells you what everybody gets. That's so if the winner
+  // or the winning team takes all, and one winning move then solves a position. It isn't so if
+  // second place is worth something, and the other moves then have to be searched too.
+  win_decides_all(self) -> Bool
 }
 
 // Where the search gets its random numbers. A `random.Rng` is one.
@@ -35,7 +40,7 @@ pub random.Rng is RandomSource {
 }
 
 // An answer from the user's Game or RandomSource that can't be right.
-pub type BadAnswer = player_count(Int) | player_to_move(Int) | random_number(Int)
+pub type BadAnswer = player_count(Int) | player_to_move(Int) | random_number(Int) | wins_differ(Int)
 
 BadAnswer is Shown {
   fn text(self) -> Text {
@@ -44,6 +49,8 @@ BadAnswer is Shown {
       :player_to_move(player) =>
         "the game says that it's player {player}'s turn, but has no such player"
       :random_number(number) => "the random number {number} is outside the range that was asked for"
+      :wins_differ(player) =>
+        "the game says that a win decides all, but two of player {player}'s wins pay differently"
     }
   }
 }

@@ -175,7 +175,11 @@ fn Node.pass_playout_down(
   }
 
   @visits += 1
-  if is_news { is_news = @update_bounds(playout.rewards.size) }
+  if is_news {
+    proven = @bounds_from_children(playout.rewards.size, playout.win_decides_all)
+    is_news = proven != @proven
+    @proven = proven
+  }
 
   // Playouts go where there's something to learn, but a player wouldn't pass up a solved move for
   // one that looks worse. If that counted, an opponent with a draw in hand would seem to lose.
@@ -187,15 +191,19 @@ fn Node.pass_playout_down(
   is_news
 }
 
-// Works out this node's bounds from its children's, and returns whether they changed.
-fn Node.update_bounds(edit self, player_count: Size) -> Bool {
+// Works out each player's bounds here.
+fn Node.bounds_from_children(self, player_count: Size, win_decides_all: Bool) -> List<Bounds> {
+  // Another move could only match a win, and it would then pay everybody the same.
+  if win_decides_all
+      and @children.first_where(child => child.bounds(@player).low == 1.0) is some(win) {
+    return win.proven
+  }
+
   mover = @bounds_after_each_move(@player)
-  proven = List.filled_by(player_count, player => {
+  List.filled_by(player_count, player => {
     if player == @player { return bounds_of_mover(mover) }
     bounds_of_bystander(mover, @bounds_after_each_move(player))
   })
-
-  replace(edit @proven, proven) != @proven
 }
 
 fn Node.bounds_after_each_move(self, player: Size) -> List<Bounds> {

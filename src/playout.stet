@@ -2,16 +2,25 @@
 import ./bounds { Bounds }
 import ./game { BadAnswer, Game, RandomSource, Reward, pick_index }
 
-// One trial game. Its lists are reused from one trial to the next.
+// The trial game that's under way. One of these serves all of a search's trials.
 pub type Playout<G: Game> {
   pub position: G,
   // What each player got from the trial, once it has finished.
   pub rewards: List<Reward>,
   moves: List<G.Move>,
+  pub readonly win_decides_all: Bool,
+  // If a win decides all, this has the rewards from the first win that was seen for each player.
+  first_wins: List<List<Reward>?>,
 }
 
 pub fn Playout.new(take position: G, player_count: Size) -> Playout<G> {
-  Playout { position, rewards: List.filled(player_count, Reward(0.0)), moves: [] }
+  Playout {
+    win_decides_all: position.win_decides_all(),
+    position,
+    rewards: List.filled(player_count, Reward(0.0)),
+    moves: [],
+    first_wins: List.filled(player_count, none),
+  }
 }
 
 // Plays random moves until the game is over, and sets the rewards. Returns how many it played.
@@ -26,7 +35,20 @@ pub fn Playout.finish(edit self, edit source: any RandomSource) -> Int fails Bad
   }
 
   for player in 0..@rewards.size { @rewards[player] = @position.reward(player) }
+  if @win_decides_all { @check_wins() }
   played
+}
+
+// A game that's wrong about its wins would get false proofs, with nothing to show for it.
+fn Playout.check_wins(edit self) fails BadAnswer {
+  for player, reward in @rewards {
+    if reward < 1.0 { continue }
+    if @first_wins[player] is some(first) {
+      if first != @rewards { fail :wins_differ(player) }
+    } else {
+      @first_wins[player] = @rewards
+    }
+  }
 }
 
 // Sets the rewards to an outcome that's certain, with no need to play.

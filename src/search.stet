@@ -20,6 +20,7 @@ pub type Search<G: Game> {
   pub readonly root: Node<G.Move>,
   player_count: Size,
   options: Options,
+  playout: Playout<G>,
 }
 
 pub data IllegalMove {}
@@ -32,7 +33,8 @@ IllegalMove is Shown {
 pub fn Search.new(take position: G, options: Options = Options {}) -> Search<G> fails BadAnswer {
   player_count = checked_player_count(position)
   root = Node<G.Move>.for_position(position, player_count)
-  Search { position, root, player_count, options }
+  playout = Playout.new(position, player_count)
+  Search { position, root, player_count, options, playout }
 }
 
 // Grows the tree by this many playouts, or until the position is solved. Call it again to search
@@ -42,11 +44,10 @@ pub fn Search.run(edit self, playouts: Size, edit source: any RandomSource) fail
     @root.visits == old @root.visits + playouts or @root.is_solved()
   }
 
-  var playout = Playout.new(copy @position, @player_count)
   for _ in 0..playouts {
     if @root.is_solved() { return }
-    playout.position = @position
-    _ = @root.visit(edit playout, edit source, @options.exploration)
+    @playout.position = @position
+    _ = @root.visit(edit @playout, edit source, @options.exploration)
   }
 }
 

@@ -1,6 +1,6 @@
 // What's marked as certain, compared with a search of the whole game.
 import random
-import ../mcts { Bounds, Node, Options, Reward, Search }
+import ../mcts { BadAnswer, Bounds, Node, Options, Reward, Search }
 import ./games { Nim }
 import ./model { Maze, Script, Spot }
 
@@ -116,4 +116,30 @@ test "a move that's proven to lose is only recommended if all are" (maze: Maze, 
     expect hopeful.is_empty() or hopeful.has(best)
     search.run(1, edit rng)
   }
+}
+
+test "one winning move solves a position, however deep the others go" (seed: u8) {
+  long_way = delayed(60, :ending([0.0, 1.0]))
+  game = Script.turn(0, [long_way, :ending([1.0, 0.0]), long_way])
+  var search = Search.new(game), rng = random.new(seed)
+  search.run(3, edit rng)
+  expect search.root.is_solved() and search.best_move() == 1
+}
+
+test "a move that lets an opponent win is proven to lose, though most playouts win" (seed: u8) {
+  blunder = delayed(60, :ending([1.0, 0.0]))
+  trap = Script.turn(1, List.filled(9, blunder) + [:ending([0.0, 1.0])])
+  var search = Search.new(Script.turn(0, [trap, delayed(60, :ending([0.1, 0.9]))]))
+  var rng = random.new(seed)
+  search.run(30, edit rng)
+  expect search.root.child(0)?.bounds(0) == Bounds.exactly(0.0)
+  expect search.best_move() == 1
+}
+
+test "a game that wrongly says that a win decides all is refused" (seed: u8) {
+  game =
+    Script.turn(0, [delayed(9, :ending([1.0, 0.5, 0.0])), delayed(9, :ending([1.0, 0.0, 0.5]))])
+  var search = Search.new(game), rng = random.new(seed)
+  search.run(1, edit rng)
+  expect search.run(1, edit rng) fails BadAnswer.wins_differ(0)
 }

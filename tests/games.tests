@@ -10,6 +10,7 @@ pub Nim is Game {
 
   fn player_count(self) -> Int { @players }
   fn player_to_move(self) -> Int { @turn % @players }
+  fn win_decides_all(self) -> Bool { true }
 
   fn add_legal_moves(self, edit moves: List<Int>) {
     for count in 1..=min(3, @stones) { moves.push(count) }

@@ -40,6 +40,7 @@ Levers is Game {
   Move = Int
 
   fn player_count(self) -> Int { @players }
+  fn win_decides_all(self) -> Bool { false }
 
   fn player_to_move(self) -> Int {
     if @turn == 0 { 0 } else { @player }

@@ -5,8 +5,9 @@ import ../mcts { Game, Reward }
 pub type Players = Int where 1 <= it <= 4
 pub type Depth = Int where 1 <= it <= 4
 
-// Either one player wins or nobody does; or each gets 0, 0.5 or 1 whatever the others get.
-pub type Payment = one_winner | independent
+// One player wins or nobody does; the odd players play the even ones; or each gets 0, 0.5 or 1,
+// whatever the others get.
+pub type Payment = one_winner | teams | independent
 
 // Each position's moves, turn and rewards are drawn from its id, so ties, early endings and
 // several turns in a row are all common.
@@ -38,6 +39,7 @@ fn Spot.pay(self, player: Int) -> Reward {
   if not @moves().is_empty() { panic("the search asked for a reward too soon") }
   match @maze.payment {
     :independent => Reward(F64(@draw(3 + player, 3)) / 2.0)
+    :teams => if @draw(2, 2) == player % 2 { 1.0 } else { 0.0 }
     :one_winner => {
       winner = @draw(2, @maze.players + 1)
       if winner == player { 1.0 } else if winner == @maze.players { 0.5 } else { 0.0 }
@@ -53,6 +55,7 @@ pub Spot is Game {
   fn add_legal_moves(self, edit moves: List<Int>) { moves.append(@moves()) }
   fn play(edit self, move: Int) { self = @after(move) }
   fn reward(self, player: Int) -> Reward { @pay(player) }
+  fn win_decides_all(self) -> Bool { @maze.payment != :independent }
 }
 
 // Every list of rewards that best play can end in, under some way of breaking ties. The mover can
@@ -88,6 +91,8 @@ pub Script is Game {
       :turn(_, next) => next[0].player_count()
     }
   }
+
+  fn win_decides_all(self) -> Bool { true }
 
   fn player_to_move(self) -> Int {
     :turn(player, _) = self else panic("the game is over")
