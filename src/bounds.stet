@@ -31,6 +31,7 @@ pub fn assured_reward(moves: [Bounds]) -> Reward {
 // The bounds of the player whose turn it is, given its bounds after each move.
 pub fn bounds_of_mover(moves: [Bounds]) -> Bounds {
   require not moves.is_empty()
+  claim never panics
 
   Bounds { low: assured_reward(moves), high: bounds_of_bystander(moves, moves).high }
 }
@@ -39,14 +40,47 @@ pub fn bounds_of_mover(moves: [Bounds]) -> Bounds {
 // lists have each one's bounds after the same moves.
 pub fn bounds_of_bystander(mover: [Bounds], bystander: [Bounds]) -> Bounds {
   require not mover.is_empty(), bystander.size == mover.size
+  claim never panics
+  claim every i in 0..mover.size {
+    if mover[i].high >= assured_reward(mover) {
+      result.low <= bystander[i].low and bystander[i].high <= result.high
+    }
+  }
 
   assured = assured_reward(mover)
   var low: Reward = 1.0, high: Reward = 0.0
   for index, bounds in bystander {
+    invariant every i in 0..index {
+      if mover[i].high >= assured { low <= bystander[i].low and bystander[i].high <= high }
+    }
+
     if mover[index].high < assured { continue }
     if bounds.low < low { low = bounds.low }
     if bounds.high > high { high = bounds.high }
   }
 
   Bounds { low, high }
+}
+
+// Bounds never rule out what best play gives. Say that each move really pays two players the
+// rewards in these lists, which are within its bounds, and that the mover chooses any of the moves
+// that pay it most. Then what both get is within the bounds that were worked out for the position.
+pub proof fn bounds_hold_for_any_best_move(
+  mover: [Bounds],
+  bystander: [Bounds],
+  mover_gets: [Reward],
+  bystander_gets: [Reward],
+  choice: Size,
+) {
+  require are_within(mover_gets, mover), are_within(bystander_gets, bystander)
+  require bystander.size == mover.size, choice < mover.size
+  require every reward in mover_gets { reward <= mover_gets[choice] }
+  claim is_within(mover_gets[choice], bounds_of_mover(mover))
+  claim is_within(bystander_gets[choice], bounds_of_bystander(mover, bystander))
+}
+
+spec fn is_within(reward: Reward, bounds: Bounds) -> Bool { bounds.low <= reward <= bounds.high }
+
+spec fn are_within(rewards: [Reward], bounds: [Bounds]) -> Bool {
+  rewards.size == bounds.size and every i in 0..bounds.size { is_within(rewards[i], bounds[i]) }
 }

@@ -26,9 +26,26 @@ pub fn recommend<Move: Owned + Copy + Equal>(
   if moves.is_empty() { return none }
   assured = assured_reward(moves.map(stats => stats.bounds))
   has_hope = moves.any(stats => stats.bounds.high > losing_reward)
+  prove every stats in moves { stats.bounds.low <= assured }
+  prove any stats in moves { stats.bounds.low == assured }
 
   var safest: Size? = none, boldest: Size? = none
   for index, stats in moves {
+    invariant if safest is some(at) {
+      at < index and is_defensible(moves[at], moves, losing_reward)
+    }
+
+    invariant if boldest is some(at) {
+      at < index and is_defensible(moves[at], moves, losing_reward)
+    }
+
+    invariant if safest is none and boldest is none {
+      every i in 0..index {
+        (has_hope and moves[i].bounds.high <= losing_reward)
+          or (moves[i].bounds.low < assured and moves[i].bounds.high <= assured)
+      }
+    }
+
     if has_hope and stats.bounds.high <= losing_reward { continue }
     if stats.bounds.low == assured and outranks(stats, moves, safest) { safest = index }
     if stats.bounds.high > assured and outranks(stats, moves, boldest) { boldest = index }
