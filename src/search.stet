@@ -55,6 +55,7 @@ pub fn Search.run(edit self, playouts: Size, edit source: any RandomSource) fail
 // leads to is kept, and the rest of the tree is freed.
 pub fn Search.advance(edit self, move: G.Move) fails IllegalMove | BadAnswer {
   claim if succeeds and (old @root).child(move) is some(child) { @root.has_statistics_of(child) }
+  claim (fails IllegalMove) == not (old @root).has_move(move)
   claim if fails { identical(self, old self) }
 
   if not @root.has_move(move) { fail IllegalMove {} }
