@@ -1,0 +1,49 @@
+// Grows trees that are much larger, deeper and wider than those of the other tests.
+import mcts { Game, Reward, Search }
+import random
+import ../demo/connect_four { Board }
+
+// One player makes `length` choices among `width` moves. Only the last matters, and higher is
+// better.
+data Corridor { length: Int, width: Int, last: Int = 0 }
+
+Corridor is Game {
+  Move = Int
+
+  fn player_count(self) -> Int { 1 }
+  fn player_to_move(self) -> Int { 0 }
+  fn win_decides_all(self) -> Bool { true }
+  fn reward(self, _player: Int) -> Reward { Reward(F64(@last) / F64(@width)) }
+
+  fn add_legal_moves(self, edit moves: List<Int>) {
+    if @length == 0 { return }
+    for move in 0..@width { moves.push(move) }
+  }
+
+  fn play(edit self, move: Int) {
+    @length -= 1
+    @last = move
+  }
+}
+
+fn check(holds: Bool, what: Str, start: MonotonicTime) {
+  if not holds { panic("failed: {what}") }
+  Console.print("{what}: {Clock.monotonic() - start}")
+}
+
+fn main() {
+  var rng = random.new(1), start = Clock.monotonic()
+  var large = Search.new(Board.new(2))
+  large.run(1_000_000, edit rng)
+  check(large.moves().sum(stats => stats.visits) == 1_000_000, "a million playouts", start)
+
+  start = Clock.monotonic()
+  var deep = Search.new(Corridor { length: 10_000, width: 1 })
+  deep.run(10_000, edit rng)
+  check(deep.root.is_solved() and deep.expected_line().size == 10_000, "10,000 moves deep", start)
+
+  start = Clock.monotonic()
+  var wide = Search.new(Corridor { length: 1, width: 10_000 })
+  wide.run(10_000, edit rng)
+  check(wide.root.is_solved() and wide.best_move() == 9_999, "10,000 moves wide", start)
+}
