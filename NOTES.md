@@ -12,3 +12,13 @@
 4. An outcome that's marked as certain is what best play really gives, however ties are broken.
 5. The recommended move is legal, and so is each move of the expected line, which starts with it.
 6. The same game and the same random numbers give the same answers.
+
+## Other rules that a user would notice
+- Every move of a position is tried once, in random order, before any is tried twice.
+- The best move is the one that's sure to pay most, unless the most visited move that could pay more has a higher mean than that. So a proven win is always taken, though it may not be the quickest.
+- When every move is proven to lose, the best is the one that loses least, and then the one that took most visits to refute.
+- Before any playout, the best move is the first that the game lists.
+- If a player has a solved move and a playout explores one that looks worse, the positions above count the solved move's rewards. So a mean reward isn't always the plain average of the trial games.
+- A move's mean reward isn't rewritten when the move is solved. Its bounds say what it's really worth.
+- The expected line may stop before the game does, and its last move may be untried.
+- After `wins_differ`, bounds that were marked earlier may be wrong. Mend the game, and start a new search.
