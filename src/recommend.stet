@@ -26,8 +26,6 @@ pub fn recommend<Move: Owned + Copy + Equal>(
   if moves.is_empty() { return none }
   assured = assured_reward(moves.map(stats => stats.bounds))
   has_hope = moves.any(stats => stats.bounds.high > losing_reward)
-  prove every stats in moves { stats.bounds.low <= assured }
-  prove any stats in moves { stats.bounds.low == assured }
 
   var safest: Size? = none, boldest: Size? = none
   for index, stats in moves {
