@@ -1,7 +1,8 @@
 // The recommended move, the visit counts and the expected line.
 import random
-import ../mcts { Search }
+import ../mcts { Bounds, MoveStats, Node, Search }
 import ./games { Nim }
+import ./model { Maze, Script, Spot, delayed }
 
 test "it finds the winning move in Nim" (seed: u8) {
   stones = each(5, 6, 7, 9, 10, 11)
@@ -21,9 +22,49 @@ test "it lists each legal move once, most visited first" (seed: u8, playouts: u8
 }
 
 test "a move's mean reward is that of the player who makes it" {
-  var search = Search.new(Nim { stones: 1, turn: each(0, 1) }), rng = random.new(1)
+  var search = Search.new(Nim { stones: 1, players: 4, turn: each(0..4) }), rng = random.new(1)
   search.run(1, edit rng)
   expect search.moves()[0].mean_reward == 1.0
+}
+
+test "with equal visits, each player is recommended the move that has paid it most" {
+  mover = each(0..4)
+  favors = List.filled_by(4, favorite => {
+    delayed(9, :ending(List.filled_by(4, player => if player == favorite { 0.75 } else { 0.25 })))
+  })
+
+  var search = Search.new(Script.turn(mover, favors)), rng = random.new(1)
+  search.run(4, edit rng)
+  expect search.best_move() == mover
+}
+
+fn expect_moves_match_tree(listed: [MoveStats<Int>], node: Node<Int>, spot: Spot) {
+  expect listed.map(stats => stats.move).sorted() == spot.moves()
+  expect listed.map(stats => stats.visits).reversed().is_sorted()
+  for stats in listed {
+    child = node.child(stats.move)
+    expect stats.visits == (child?.visits else 0)
+    expect stats.mean_reward == child?.mean_reward(spot.mover())
+    expect stats.bounds == (child?.bounds(spot.mover()) else Bounds { low: 0.0, high: 1.0 })
+    if child is some(below) and below.visits > below.stopped {
+      expect_moves_match_tree(below.move_stats(), below, spot.after(stats.move))
+    }
+  }
+}
+
+test "every node lists its legal moves with the mover's statistics, all through a game" (
+  maze: Maze,
+  seed: u8,
+) {
+  var search = Search.new(maze.start()), rng = random.new(seed)
+  loop {
+    for _ in 0..3 {
+      expect_moves_match_tree(search.moves(), search.root, search.position)
+      search.run(rng.below(12), edit rng)
+    }
+
+    search.advance(rng.choice(search.position.moves()) else break)
+  }
 }
 
 test "the expected line is legal, and starts with the best move" (seed: u8, playouts: u8) {

@@ -2,7 +2,7 @@
 import random
 import ../mcts { BadAnswer, Bounds, Node, Options, Reward, Search }
 import ./games { Nim }
-import ./model { Maze, Script, Spot }
+import ./model { Maze, Script, Spot, delayed }
 
 fn expect_bounds_hold(node: Node<Int>, spot: Spot) {
   for outcome in spot.outcomes() {
@@ -78,11 +78,6 @@ test "with enough playouts, a reward that no tie can change is proven" (maze: Ma
       and start.outcomes().size == 1 {
     expect search.root.is_solved()
   }
-}
-
-// A line of forced moves, which takes that many playouts to solve.
-fn delayed(moves: Int, ending: Script) -> Script {
-  if moves == 0 { ending } else { :turn(0, [delayed(moves - 1, ending)]) }
 }
 
 test "an opponent with a draw in hand doesn't seem to lose" (seed: u8) {

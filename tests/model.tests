@@ -82,6 +82,11 @@ pub fn Spot.outcomes(self) -> List<List<F64>> {
 // A game that's written out in full. A move is a position in a turn's list.
 pub type Script = ending(List<Reward>) | turn(Int, List<Script>)
 
+// A line of forced moves, which takes that many playouts to solve.
+pub fn delayed(moves: Int, ending: Script) -> Script {
+  if moves == 0 { ending } else { :turn(0, [delayed(moves - 1, ending)]) }
+}
+
 pub Script is Game {
   Move = Int
 
