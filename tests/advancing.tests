@@ -1,7 +1,8 @@
 // Keeping the tree from one turn to the next.
 import random
-import ../mcts { IllegalMove, Node, Search }
+import ../mcts { BadAnswer, Bounds, IllegalMove, Node, Options, Reward, Search }
 import ./games { Nim }
+import ./model { Maze, Script, delayed }
 
 type Take = Int where 1 <= it <= 3
 
@@ -32,6 +33,77 @@ test "the rest of the expected line still stands after its first move" (seed: u8
   line = search.expected_line()
   search.advance(line[0])
   expect search.expected_line() == line[1..]
+}
+
+test "the expected line is what the search would go on to play" (maze: Maze, seed: u8) {
+  options = Options { losing_reward: each(Reward(0.0), Reward(0.5)) }
+  var search = Search.new(maze.start(), options), rng = random.new(seed)
+  search.run(rng.below(40), edit rng)
+  for move in search.expected_line() {
+    expect search.best_move() == move
+    search.advance(move)
+  }
+
+  // It only stops where no playout has gone further.
+  expect search.root.visits == search.root.stopped
+}
+
+// Move 0 is soon proven to pay 0.4. Move 1 pays less, but that takes long to prove.
+fn narrow_loss_or_rout() -> Script { :turn(0, [:ending([0.4]), delayed(60, :ending([0.1]))]) }
+
+test "what counts as a loss stays the same from turn to turn" {
+  (losing_reward, best) = each((Reward(0.0), 0), (Reward(0.4), 1))
+  turns = each(0..3)
+  var search = Search.new(delayed(turns, narrow_loss_or_rout()), Options { losing_reward })
+  var rng = random.new(1)
+  search.run(each(0, 10), edit rng)
+  for _ in 0..turns { search.advance(0) }
+  search.run(10, edit rng)
+  expect search.root.child(0)?.bounds(0) == Bounds.exactly(0.4)
+  expect search.best_move() == best
+}
+
+test "what counts as a loss stays the same all along the expected line" {
+  (losing_reward, best) = each((Reward(0.0), 0), (Reward(0.4), 1))
+  turns = each(0..3)
+  var search = Search.new(delayed(turns, narrow_loss_or_rout()), Options { losing_reward })
+  var rng = random.new(1)
+  search.run(10, edit rng)
+  expect search.expected_line().get(turns) == best
+}
+
+test "a search that has advanced goes on as one that started there" (seed: u8, move: Take) {
+  options = Options { exploration: each(0.0, 3.0) }
+  var advanced = Search.new(Nim { stones: 30, players: 3 }, options), rng = random.new(seed)
+  advanced.advance(move)
+  advanced.run(100, edit rng)
+
+  var fresh = Search.new(Nim { stones: 30 - move, players: 3, turn: 1 }, options)
+  var same_rng = random.new(seed)
+  fresh.run(100, edit same_rng)
+  expect advanced.root == fresh.root
+}
+
+test "a win is compared with those from earlier turns" (seed: u8) {
+  winner = each(0..3)
+  wins = [1, 2].map(offset => {
+    rewards: List<Reward> = List.filled_by(3, player => {
+      if player == winner {
+        Reward(1.0)
+      } else if player == (winner + offset) % 3 {
+        0.5
+      } else {
+        0.0
+      }
+    })
+
+    delayed(9, :ending(rewards))
+  })
+
+  var search = Search.new(Script.turn(0, wins.list())), rng = random.new(seed)
+  search.run(1, edit rng)
+  search.advance(if search.root.child(0) is none { 0 } else { 1 })
+  expect search.run(1, edit rng) fails BadAnswer.wins_differ(winner)
 }
 
 test "an illegal move is refused, and changes nothing" {
