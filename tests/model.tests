@@ -6,8 +6,8 @@ pub type Players = Int where 1 <= it <= 4
 pub type Depth = Int where 1 <= it <= 4
 
 // One player wins or nobody does; the odd players play the even ones; or each gets 0, 0.5 or 1,
-// whatever the others get.
-pub type Payment = one_winner | teams | independent
+// whatever the others get; or each gets a score of its own, in eighths.
+pub type Payment = one_winner | teams | independent | scores
 
 // Each position's moves, turn and rewards are drawn from its id, so ties, early endings and
 // several turns in a row are all common.
@@ -39,6 +39,7 @@ fn Spot.pay(self, player: Int) -> Reward {
   if not @moves().is_empty() { panic("the search asked for a reward too soon") }
   match @maze.payment {
     :independent => Reward(F64(@draw(3 + player, 3)) / 2.0)
+    :scores => Reward(F64(@draw(3 + player, 9)) / 8.0)
     :teams => if @draw(2, 2) == player % 2 { 1.0 } else { 0.0 }
     :one_winner => {
       winner = @draw(2, @maze.players + 1)
@@ -55,7 +56,12 @@ pub Spot is Game {
   fn add_legal_moves(self, edit moves: List<Int>) { moves.append(@moves()) }
   fn play(edit self, move: Int) { self = @after(move) }
   fn reward(self, player: Int) -> Reward { @pay(player) }
-  fn win_decides_all(self) -> Bool { @maze.payment != :independent }
+  fn win_decides_all(self) -> Bool { @maze.payment is :one_winner | :teams }
+}
+
+// Every list of rewards that any play can end in.
+pub fn Spot.endings(self) -> List<List<F64>> {
+  if @moves().is_empty() { @outcomes() } else { @moves().flat_map(move => @after(move).endings()) }
 }
 
 // Every list of rewards that best play can end in, under some way of breaking ties. The mover can
