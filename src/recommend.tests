@@ -31,6 +31,11 @@ test "a proven draw is taken unless another move has done better" {
   expect recommend([sampled(900, 0.51), proven(1, 0.5)], 0.0) == 0
 }
 
+test "a move that can't win may still be worth more than a draw" {
+  capped = MoveStats { ..sampled(9, 0.6), bounds: Bounds { low: 0.0, high: 0.75 } }
+  expect recommend([proven(90, 0.5), capped], 0.0) == 1
+}
+
 test "a narrow loss is passed over only if it counts as a loss" {
   moves = [proven(9, 0.4), sampled(9, 0.1)]
   expect recommend(moves, 0.0) == 0 and recommend(moves, 0.4) == 1

@@ -11,6 +11,10 @@ test "it finds the winning move in Nim" (seed: u8) {
   expect search.best_move() == stones % 4
 }
 
+test "before any playout, the best move is the first that the game lists" {
+  expect Search.new(Nim { stones: 10 }).best_move() == 1
+}
+
 test "it lists each legal move once, most visited first" (seed: u8, playouts: u8) {
   var search = Search.new(Nim { stones: 40, players: 3 }), rng = random.new(seed)
   search.run(playouts, edit rng)

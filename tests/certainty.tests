@@ -121,6 +121,15 @@ test "one winning move solves a position, however deep the others go" (seed: u8)
   expect search.root.is_solved() and search.best_move() == 1
 }
 
+test "a reward that's just short of a win decides nothing" (seed: u8) {
+  game = Script.turn(0, [:ending([0.999, 0.0]), delayed(9, :ending([1.0, 0.0]))])
+  var search = Search.new(game), rng = random.new(seed)
+  search.run(2, edit rng)
+  expect search.root.bounds(0) == Bounds { low: 0.999, high: 1.0 }
+  search.run(9, edit rng)
+  expect search.root.bounds(0) == Bounds.exactly(1.0) and search.best_move() == 1
+}
+
 test "a move that lets an opponent win is proven to lose, though most playouts win" (seed: u8) {
   blunder = delayed(60, :ending([1.0, 0.0]))
   trap = Script.turn(1, List.filled(9, blunder) + [:ending([0.0, 1.0])])

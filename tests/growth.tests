@@ -1,7 +1,8 @@
 // How playouts are counted, and where they go.
 import random
-import ../mcts { BadAnswer, Game, Node, Options, Reward, Search }
+import ../mcts { BadAnswer, Game, Node, Options, RandomSource, Reward, Search }
 import ./games { Nim, Stuck }
+import ./model { Script, delayed }
 
 // Checks the counts of a Nim tree's nodes, from the top down.
 fn expect_visits_add_up(node: Node<Int>) {
@@ -30,6 +31,49 @@ test "every move is tried before any is tried twice" (seed: u8) {
   var search = Search.new(Nim { stones: 40 }), rng = random.new(seed)
   search.run(3, edit rng)
   expect [1, 2, 3].all(move => search.root.child(move)?.visits == 1)
+}
+
+// Always gives the same number, and notes how many it was asked to choose among.
+data Noting { number: Int, counts: List<Int> = [] }
+
+Noting is RandomSource {
+  fn number_below(edit self, count: Size) -> Int {
+    @counts.push(count)
+    @number
+  }
+}
+
+// Move n ends the game and pays n / 8.
+fn five_endings() -> Script {
+  :turn(0, List.filled_by(5, n => :ending([Reward(F64(n) / 8.0)])))
+}
+
+test "each untried move is as likely as the others to be tried next" {
+  tried = List.filled_by(5, number => {
+    var search = Search.new(five_endings()), source = Noting { number }
+    search.run(1, edit source)
+    expect source.counts == [5]
+    search.moves()[0].move
+  })
+
+  expect tried.sorted() == [0, 1, 2, 3, 4]
+}
+
+test "each legal move is as likely as the others in a trial game" {
+  eighths = List.filled_by(5, number => {
+    var search = Search.new(delayed(3, five_endings())), source = Noting { number }
+    search.run(1, edit source)
+    expect source.counts == [5]
+    (search.root.mean_reward(0) else panic("there was a playout")) * 8.0
+  })
+
+  expect eighths.sorted() == [0.0, 1.0, 2.0, 3.0, 4.0]
+}
+
+test "a random number is only asked for when there's a choice" {
+  var search = Search.new(five_endings()), source = Noting { number: 0 }
+  search.run(5, edit source)
+  expect source.counts == [5, 4, 3, 2]
 }
 
 // The first move, 0 or 1, decides what the game pays. The 60 after it change nothing, and keep the
