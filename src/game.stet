@@ -76,3 +76,16 @@ pub fn pick_index(edit source: any RandomSource, count: Size) -> Size fails BadA
   if not 0 <= number < count { fail :random_number(number) }
   number
 }
+
+// What a game's own code answers, for claims to go by.
+pub spec fn legal_moves<G: Game>(position: G) -> List<G.Move> {
+  var moves = List<G.Move>()
+  position.add_legal_moves(edit moves)
+  moves
+}
+
+pub spec fn after_move<G: Game>(position: G, move: G.Move) -> G {
+  var next = position
+  next.play(move)
+  next
+}

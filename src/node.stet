@@ -76,7 +76,7 @@ internal fn Node.for_position(position: any Game of Move, player_count: Size) ->
 
 // Asks the game for this node's moves, unless they're known already.
 fn Node.open(edit self, position: any Game of Move, player_count: Size) fails BadAnswer {
-  claim @has_statistics_of(old self)
+  claim @keeps_all_of(old self)
 
   if not @moves.is_empty() { return }
   var moves = List<Move>()
@@ -92,7 +92,7 @@ internal fn Node.has_move(self, move: Move) -> Bool { @moves.has(move) }
 internal fn Node.descend(edit self, move: Move, next: any Game of Move, player_count: Size)
     fails BadAnswer {
   claim if succeeds {
-    if (old self).child(move) is some(child) { @has_statistics_of(child) } else { @visits == 0 }
+    if (old self).child(move) is some(child) { @keeps_all_of(child) } else { @visits == 0 }
   }
 
   if @moves.find(move) is some(index) and index < @children.size {
@@ -234,12 +234,13 @@ fn Node.estimate(self, player: Size) -> F64 {
   (@totals[player] / F64(@visits)).clamp(bounds.low, bounds.high)
 }
 
-// Whether two nodes have the same counts, rewards and bounds, and the same tree below them.
-pub spec fn Node.has_statistics_of(self, other: Node<Move>) -> Bool {
+// Whether this node has another's counts, rewards and bounds, and the same tree below it. If the
+// other knows its moves, then this has the same ones, tried or not, and the same mover.
+pub spec fn Node.keeps_all_of(self, other: Node<Move>) -> Bool {
   @visits == other.visits
     and @stopped == other.stopped
     and identical(@totals, other.totals)
     and identical(@proven, other.proven)
     and identical(@children, other.children)
-    and identical(@moves[..@children.size], other.moves[..other.children.size])
+    and (other.moves.is_empty() or (identical(@moves, other.moves) and @player == other.player))
 }

@@ -1,5 +1,5 @@
 // A game's current position, and the tree that has grown from it.
-import ./game { BadAnswer, Game, RandomSource, Reward, checked_player_count }
+import ./game { BadAnswer, Game, RandomSource, Reward, after_move, checked_player_count }
 import ./node { Node }
 import ./playout { Playout }
 import ./recommend { MoveStats, is_defensible, recommend }
@@ -22,6 +22,9 @@ pub type Search<G: Game> {
   options: Options,
   playout: Playout<G>,
 }
+  claim every method {
+    identical(@options, old @options) and @player_count == old @player_count
+  }
 
 pub data IllegalMove {}
 
@@ -31,6 +34,10 @@ IllegalMove is Shown {
 
 // Starts a search from a position, with an empty tree.
 pub fn Search.new(take position: G, options: Options = Options {}) -> Search<G> fails BadAnswer {
+  claim if succeeds {
+    identical(result.position, position) and identical(result.options, options)
+  }
+
   player_count = checked_player_count(position)
   root = Node<G.Move>.for_position(position, player_count)
   playout = Playout.new(position, player_count)
@@ -44,6 +51,8 @@ pub fn Search.run(edit self, playouts: Size, edit source: any RandomSource) fail
     @root.visits == old @root.visits + playouts or @root.is_solved()
   }
 
+  claim identical(@position, old @position)
+
   for _ in 0..playouts {
     if @root.is_solved() { return }
     @playout.position = @position
@@ -54,9 +63,12 @@ pub fn Search.run(edit self, playouts: Size, edit source: any RandomSource) fail
 // Makes a move, for whichever player's turn it is. What was learned about the position that it
 // leads to is kept, and the rest of the tree is freed.
 pub fn Search.advance(edit self, move: G.Move) fails IllegalMove | BadAnswer {
-  claim if succeeds and (old @root).child(move) is some(child) { @root.has_statistics_of(child) }
+  claim if succeeds and (old @root).child(move) is some(child) { @root.keeps_all_of(child) }
+  claim if succeeds and (old @root).child(move) is none { @root.visits == 0 }
+  claim if succeeds { identical(@position, after_move(old @position, move)) }
   claim (fails IllegalMove) == not (old @root).has_move(move)
   claim if fails { identical(self, old self) }
+  claim identical(@playout, old @playout)  // That has the wins that have been seen.
 
   if not @root.has_move(move) { fail IllegalMove {} }
   var next = copy @position
