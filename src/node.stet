@@ -45,6 +45,9 @@ pub fn Node.child(self, move: Move) -> read Node<Move>? {
 // The legal moves here, most visited first. Below the root, there are none until a playout has
 // gone past this node.
 pub fn Node.move_stats(self) -> List<MoveStats<Move>> {
+  claim @is_listed_by(result)
+  claim every i in 1..result.size { result[i - 1].visits >= result[i].visits }
+
   var all = List.filled_by(@moves.size, index => @stats_of(index))
   all.sort_by(stats => -stats.visits)
   all
@@ -243,4 +246,26 @@ pub spec fn Node.keeps_all_of(self, other: Node<Move>) -> Bool {
     and identical(@proven, other.proven)
     and identical(@children, other.children)
     and (other.moves.is_empty() or (identical(@moves, other.moves) and @player == other.player))
+}
+
+// Whether a list has each of this node's moves once, with that move's own statistics.
+pub spec fn Node.is_listed_by(self, list: [MoveStats<Move>]) -> Bool {
+  is_permutation(list.map(stats => stats.move), @moves)
+    and (every index in 0..@moves.size {
+      any stats in list { @has_stats_at(index, stats) }
+    })
+    and (every stats in list {
+      any index in 0..@moves.size { @has_stats_at(index, stats) }
+    })
+}
+
+// Whether these are the statistics of the move at an index, for the player who would make it.
+spec fn Node.has_stats_at(self, index: Int, stats: MoveStats<Move>) -> Bool {
+  require 0 <= index < @moves.size
+
+  child = @children.get(index)
+  identical(stats.move, @moves[index])
+    and stats.visits == (child?.visits else 0)
+    and identical(stats.mean_reward, child?.mean_reward(@player))
+    and identical(stats.bounds, child?.bounds(@player) else unproven)
 }

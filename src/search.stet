@@ -79,7 +79,11 @@ pub fn Search.advance(edit self, move: G.Move) fails IllegalMove | BadAnswer {
 
 // Every legal move, with what's known about it, most visited first. The first needn't be the best,
 // since a move gets no more visits once it's solved.
-pub fn Search.moves(self) -> List<MoveStats<G.Move>> { @root.move_stats() }
+pub fn Search.moves(self) -> List<MoveStats<G.Move>> {
+  claim @root.is_listed_by(result)
+
+  @root.move_stats()
+}
 
 // The move to play, or none if the game is over.
 pub fn Search.best_move(self) -> G.Move? {
