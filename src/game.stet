@@ -77,15 +77,16 @@ pub fn pick_index(edit source: any RandomSource, count: Size) -> Size fails BadA
   number
 }
 
-// What a game's own code answers, for claims to go by.
-pub spec fn legal_moves<G: Game>(position: G) -> List<G.Move> {
+// A position's moves, as the game lists them. This and `after_move` are for claims to go by.
+pub fn legal_moves<G: Game>(position: G) -> List<G.Move> {
   var moves = List<G.Move>()
   position.add_legal_moves(edit moves)
   moves
 }
 
-pub spec fn after_move<G: Game>(position: G, move: G.Move) -> G {
-  var next = position
+// The position that a move leads to. To a proof, this is none if the game's `play` doesn't return.
+pub fn after_move<G: Game>(position: G, move: G.Move) -> G? {
+  var next = copy position
   next.play(move)
   next
 }

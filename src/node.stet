@@ -1,6 +1,8 @@
 // The search tree, and how one playout grows it.
 import ./bounds { Bounds, bounds_of_bystander, bounds_of_mover, unproven }
-import ./game { BadAnswer, Game, RandomSource, checked_player_to_move, pick_index }
+import ./game {
+  BadAnswer, Game, RandomSource, after_move, checked_player_to_move, legal_moves, pick_index,
+}
 import ./playout { Playout }
 import ./recommend { MoveStats }
 
@@ -68,6 +70,10 @@ fn Node.stats_of(self, index: Size) -> MoveStats<Move> {
 // Makes the top of a new tree.
 internal fn Node.for_position(position: any Game of Move, player_count: Size) -> Node<Move>
     fails BadAnswer {
+  claim if succeeds {
+    result.stands_for(position) and result.has_moves_of(position) and result.visits == 0
+  }
+
   var node = Node<Move> {}
   node.open(position, player_count)
   if node.moves.is_empty() {
@@ -80,6 +86,10 @@ internal fn Node.for_position(position: any Game of Move, player_count: Size) ->
 // Asks the game for this node's moves, unless they're known already.
 fn Node.open(edit self, position: any Game of Move, player_count: Size) fails BadAnswer {
   claim @keeps_all_of(old self)
+  claim if fails { identical(self, old self) }
+  claim if succeeds and (old self).stands_for(position) {
+    @stands_for(position) and @has_moves_of(position)
+  }
 
   if not @moves.is_empty() { return }
   var moves = List<Move>()
@@ -94,6 +104,10 @@ internal fn Node.has_move(self, move: Move) -> Bool { @moves.has(move) }
 // Replaces this node with the one that a move leads to, which stands for `next`.
 internal fn Node.descend(edit self, move: Move, next: any Game of Move, player_count: Size)
     fails BadAnswer {
+  claim if succeeds and ((old self).child(move)?.stands_for(next) else true) {
+    @stands_for(next) and @has_moves_of(next)
+  }
+
   claim if succeeds {
     if (old self).child(move) is some(child) { @keeps_all_of(child) } else { @visits == 0 }
   }
@@ -116,7 +130,11 @@ internal fn Node.visit(
   edit source: any RandomSource,
   exploration: F64,
 ) -> Bool fails BadAnswer {
+  spec position = old playout.position
+
   claim @visits == old @visits + if succeeds { 1 } else { 0 }
+  claim if (old self).stands_for(position) { @stands_for(position) }
+  claim if (old self).has_moves_of(position) { @has_moves_of(position) }
 
   if @visits > 0 and not @is_solved() { @open(playout.position, playout.rewards.size) }
   is_news = if @moves.is_empty() or @is_solved() {
@@ -137,7 +155,11 @@ fn Node.stop_playout(
   edit playout: Playout<any Game of Move>,
   edit source: any RandomSource,
 ) -> Bool fails BadAnswer {
+  spec position = old playout.position
+
   claim @visits == old @visits + if succeeds { 1 } else { 0 }
+  claim if (old self).stands_for(position) { @stands_for(position) }
+  claim if (old self).has_moves_of(position) { @has_moves_of(position) }
 
   var is_ending = false
   if @is_solved() { playout.pay(@proven) } else { is_ending = playout.finish(edit source) == 0 }
@@ -157,7 +179,11 @@ fn Node.pass_playout_down(
   edit source: any RandomSource,
   exploration: F64,
 ) -> Bool fails BadAnswer {
+  spec position = old playout.position
+
   claim @visits == old @visits + if succeeds { 1 } else { 0 }
+  claim if (old self).stands_for(position) { @stands_for(position) }
+  claim if (old self).has_moves_of(position) { @has_moves_of(position) }
 
   index = if @children.size < @moves.size {
     @children.size
@@ -268,4 +294,18 @@ spec fn Node.has_stats_at(self, index: Int, stats: MoveStats<Move>) -> Bool {
     and stats.visits == (child?.visits else 0)
     and identical(stats.mean_reward, child?.mean_reward(@player))
     and identical(stats.bounds, child?.bounds(@player) else unproven)
+}
+
+// Whether this node has just the position's legal moves, in any order, and knows whose they are.
+pub spec fn Node.has_moves_of(self, position: any Game of Move) -> Bool {
+  is_permutation(@moves, legal_moves(position))
+    and (@moves.is_empty() or @player == position.player_to_move())
+}
+
+// Whether this node is about a position, and each node below is about the one that its move leads
+// to.
+pub spec fn Node.stands_for(self, position: any Game of Move) -> Bool {
+  (@moves.is_empty() or @has_moves_of(position)) and every index, child in @children {
+    after_move(position, @moves[index]) is some(next) and child.stands_for(next)
+  }
 }

@@ -1,5 +1,7 @@
 // A game's current position, and the tree that has grown from it.
-import ./game { BadAnswer, Game, RandomSource, Reward, after_move, checked_player_count }
+import ./game {
+  BadAnswer, Game, RandomSource, Reward, after_move, checked_player_count, legal_moves,
+}
 import ./node { Node }
 import ./playout { Playout }
 import ./recommend { MoveStats, is_defensible, recommend }
@@ -23,6 +25,9 @@ pub type Search<G: Game> {
   playout: Playout<G>,
 }
   claim every method {
+    if (old self).is_valid() { @is_valid() }
+  }
+  claim every method {
     identical(@options, old @options) and @player_count == old @player_count
   }
 
@@ -34,6 +39,7 @@ IllegalMove is Shown {
 
 // Starts a search from a position, with an empty tree.
 pub fn Search.new(take position: G, options: Options = Options {}) -> Search<G> fails BadAnswer {
+  claim if succeeds { result.is_valid() }
   claim if succeeds {
     identical(result.position, position) and identical(result.options, options)
   }
@@ -65,8 +71,15 @@ pub fn Search.run(edit self, playouts: Size, edit source: any RandomSource) fail
 pub fn Search.advance(edit self, move: G.Move) fails IllegalMove | BadAnswer {
   claim if succeeds and (old @root).child(move) is some(child) { @root.keeps_all_of(child) }
   claim if succeeds and (old @root).child(move) is none { @root.visits == 0 }
-  claim if succeeds { identical(@position, after_move(old @position, move)) }
+  claim if succeeds {
+    after_move(old @position, move) is some(next) and identical(@position, next)
+  }
+
   claim (fails IllegalMove) == not (old @root).has_move(move)
+  claim if (old self).is_valid() {
+    (fails IllegalMove) == not legal_moves(old @position).has(move)
+  }
+
   claim if fails { identical(self, old self) }
   claim identical(@playout, old @playout)  // That has the wins that have been seen.
 
@@ -81,6 +94,9 @@ pub fn Search.advance(edit self, move: G.Move) fails IllegalMove | BadAnswer {
 // since a move gets no more visits once it's solved.
 pub fn Search.moves(self) -> List<MoveStats<G.Move>> {
   claim @root.is_listed_by(result)
+  claim if @is_valid() {
+    is_permutation(result.map(stats => stats.move), legal_moves(@position))
+  }
 
   @root.move_stats()
 }
@@ -115,4 +131,11 @@ pub fn Search.expected_line(self) -> List<G.Move> {
 fn Search.best_move_at(self, node: Node<G.Move>) -> G.Move? {
   moves = node.move_stats()
   moves[try recommend(moves, @options.losing_reward)].move
+}
+
+// Whether the tree agrees with the game. Every search does, since a new one does and each method
+// keeps it so. It isn't a claim on the type, which an importer would have to prove before relying
+// on any other claim, and couldn't if its game logs or has floats in its moves.
+pub spec fn Search.is_valid(self) -> Bool {
+  @root.stands_for(@position) and @root.has_moves_of(@position)
 }
