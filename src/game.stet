@@ -90,3 +90,9 @@ pub fn after_move<G: Game>(position: G, move: G.Move) -> G? {
   next.play(move)
   next
 }
+
+// Whether the game keeps its promise to add each of a position's moves once.
+pub spec fn lists_moves_once(position: any Game) -> Bool {
+  moves = legal_moves(position)
+  every move in moves { moves.count_of(move) == 1 }
+}

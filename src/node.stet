@@ -1,7 +1,8 @@
 // The search tree, and how one playout grows it.
 import ./bounds { Bounds, bounds_of_bystander, bounds_of_mover, unproven }
 import ./game {
-  BadAnswer, Game, RandomSource, after_move, checked_player_to_move, legal_moves, pick_index,
+  BadAnswer, Game, RandomSource, after_move, checked_player_to_move, legal_moves, lists_moves_once,
+  pick_index,
 }
 import ./playout { Playout }
 import ./recommend { MoveStats }
@@ -308,4 +309,28 @@ pub spec fn Node.stands_for(self, position: any Game of Move) -> Bool {
   (@moves.is_empty() or @has_moves_of(position)) and every index, child in @children {
     after_move(position, @moves[index]) is some(next) and child.stands_for(next)
   }
+}
+
+// Whether these are a player's statistics at the node that `child` finds for their move.
+pub spec fn Node.has_stats_for(self, player: Int, stats: MoveStats<Move>) -> Bool {
+  child = @child(stats.move)
+  stats.visits == (child?.visits else 0)
+    and identical(stats.mean_reward, child?.mean_reward(player))
+    and identical(stats.bounds, child?.bounds(player) else unproven)
+}
+
+// If no move is there twice, looking one up finds the node that its statistics came from.
+pub proof fn Node.listed_moves_are_found(
+  self,
+  list: [MoveStats<Move>],
+  position: any Game of Move,
+) {
+  require @is_listed_by(list), @has_moves_of(position), lists_moves_once(position)
+  claim every stats in list { @has_stats_for(position.player_to_move(), stats) }
+  claim every move in legal_moves(position) {
+    any stats in list { identical(stats.move, move) }
+  }
+
+  prove every move in @moves { @moves.count_of(move) == 1 }
+  prove every index in 0..@moves.size { @moves.find(@moves[index]) == index }
 }

@@ -1,6 +1,8 @@
 // A game's current position, and the tree that has grown from it.
+import ./bounds { Bounds, unproven }
 import ./game {
   BadAnswer, Game, RandomSource, Reward, after_move, checked_player_count, legal_moves,
+  lists_moves_once,
 }
 import ./node { Node }
 import ./playout { Playout }
@@ -98,6 +100,12 @@ pub fn Search.moves(self) -> List<MoveStats<G.Move>> {
     is_permutation(result.map(stats => stats.move), legal_moves(@position))
   }
 
+  claim if @is_valid() and lists_moves_once(@position) {
+    every stats in result { @root.has_stats_for(@position.player_to_move(), stats) }
+  } by {
+    @root.listed_moves_are_found(result, @position)
+  }
+
   @root.move_stats()
 }
 
@@ -111,6 +119,23 @@ pub fn Search.best_move(self) -> G.Move? {
     }
   } else {
     moves.is_empty()
+  }
+
+  // The same rule, by the game's own moves and the tree's own bounds.
+  spec legal = legal_moves(@position)
+  spec loss = @options.losing_reward
+
+  claim if @is_valid() {
+    if result is some(move) { legal.has(move) } else { legal.is_empty() }
+  }
+
+  claim if @is_valid() and lists_moves_once(@position) and result is some(move) {
+    every other in legal {
+      @bounds_after(move).high >= @bounds_after(other).low
+        and (@bounds_after(move).high > loss or @bounds_after(other).high <= loss)
+    }
+  } by {
+    @root.listed_moves_are_found(moves, @position)
   }
 
   @best_move_at(@root)
@@ -129,6 +154,15 @@ pub fn Search.expected_line(self) -> List<G.Move> {
 }
 
 fn Search.best_move_at(self, node: Node<G.Move>) -> G.Move? {
+  claim if result is some(move) {
+    any stats in node.move_stats() {
+      identical(stats.move, move)
+        and is_defensible(stats, node.move_stats(), @options.losing_reward)
+    }
+  } else {
+    node.move_stats().is_empty()
+  }
+
   moves = node.move_stats()
   moves[try recommend(moves, @options.losing_reward)].move
 }
@@ -138,4 +172,9 @@ fn Search.best_move_at(self, node: Node<G.Move>) -> G.Move? {
 // on any other claim, and couldn't if its game logs or has floats in its moves.
 pub spec fn Search.is_valid(self) -> Bool {
   @root.stands_for(@position) and @root.has_moves_of(@position)
+}
+
+// What the tree has proven about a move, for the player whose turn the game says it is.
+pub spec fn Search.bounds_after(self, move: G.Move) -> Bounds {
+  @root.child(move)?.bounds(@position.player_to_move()) else unproven
 }
