@@ -91,6 +91,21 @@ pub fn after_move<G: Game>(position: G, move: G.Move) -> G? {
   next
 }
 
+// The position that a line of play leads to.
+pub spec fn after_line<G: Game>(position: G, line: [G.Move]) -> G? {
+  last = line.last() else return position
+  after_move(try after_line(position, line[..line.size - 1]), last)
+}
+
+// Whether each move of a line is legal once those before it have been played.
+pub spec fn is_legal_line<G: Game>(position: G, line: [G.Move]) -> Bool {
+  last = line.last() else return true
+  earlier = line[..line.size - 1]
+  is_legal_line(position, earlier)
+    and after_line(position, earlier) is some(reached)
+    and legal_moves(reached).has(last)
+}
+
 // Whether the game keeps its promise to add each of a position's moves once.
 pub spec fn lists_moves_once(position: any Game) -> Bool {
   moves = legal_moves(position)

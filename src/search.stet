@@ -1,8 +1,8 @@
 // A game's current position, and the tree that has grown from it.
 import ./bounds { Bounds, unproven }
 import ./game {
-  BadAnswer, Game, RandomSource, Reward, after_move, checked_player_count, legal_moves,
-  lists_moves_once,
+  BadAnswer, Game, RandomSource, Reward, after_line, after_move, checked_player_count,
+  is_legal_line, legal_moves, lists_moves_once,
 }
 import ./node { Node }
 import ./playout { Playout }
@@ -144,9 +144,29 @@ pub fn Search.best_move(self) -> G.Move? {
 // The play that the search expects: the best move, the best reply to it, and so on as far as the
 // tree goes. The later moves rest on fewer playouts.
 pub fn Search.expected_line(self) -> List<G.Move> {
+  claim identical(result.first(), @best_move())
+  claim if @is_valid() { is_legal_line(@position, result) }
+
   var line = List<G.Move>(), node: read Node<G.Move> = @root
   while @best_move_at(node) is some(move) {
+    invariant if line.is_empty() {
+      identical(node, @root)
+    } else {
+      identical(line.first(), @best_move())
+    }
+
+    invariant if @is_valid() {
+      is_legal_line(@position, line)
+        and after_line(@position, line) is some(reached)
+        and node.stands_for(reached)
+    }
+
+    prove if @is_valid() {
+      after_line(@position, line) is some(reached) and legal_moves(reached).has(move)
+    }
+
     line.push(move)
+    prove if @is_valid() { is_legal_line(@position, line) }
     node = node.child(move) else break
   }
 
@@ -154,6 +174,7 @@ pub fn Search.expected_line(self) -> List<G.Move> {
 }
 
 fn Search.best_move_at(self, node: Node<G.Move>) -> G.Move? {
+  claim if result is some(move) { node.has_move(move) }
   claim if result is some(move) {
     any stats in node.move_stats() {
       identical(stats.move, move)
