@@ -79,8 +79,15 @@ pub proof fn bounds_hold_for_any_best_move(
   claim is_within(bystander_gets[choice], bounds_of_bystander(mover, bystander))
 }
 
-spec fn is_within(reward: Reward, bounds: Bounds) -> Bool { bounds.low <= reward <= bounds.high }
+pub spec fn is_within(reward: Reward, bounds: Bounds) -> Bool {
+  bounds.low <= reward <= bounds.high
+}
 
 spec fn are_within(rewards: [Reward], bounds: [Bounds]) -> Bool {
   rewards.size == bounds.size and every i in 0..bounds.size { is_within(rewards[i], bounds[i]) }
+}
+
+// Whether each player's reward is within its bounds. A player who has none may get anything.
+pub spec fn allows(proven: [Bounds], outcome: [Reward]) -> Bool {
+  every player, reward in outcome { is_within(reward, proven.get(player) else unproven) }
 }

@@ -77,8 +77,11 @@ pub fn pick_index(edit source: any RandomSource, count: Size) -> Size fails BadA
   number
 }
 
-// A position's moves, as the game lists them. This and `after_move` are for claims to go by.
-pub fn legal_moves<G: Game>(position: G) -> List<G.Move> {
+// A position's moves, as the game lists them. This and what follows are for claims to go by.
+pub spec fn legal_moves<G: Game>(position: G) -> List<G.Move> { ask_for_moves(position) else [] }
+
+// To a proof, this is none if the game's `add_legal_moves` doesn't return.
+fn ask_for_moves<G: Game>(position: G) -> List<G.Move>? {
   var moves = List<G.Move>()
   position.add_legal_moves(edit moves)
   moves
@@ -90,6 +93,10 @@ pub fn after_move<G: Game>(position: G, move: G.Move) -> G? {
   next.play(move)
   next
 }
+
+// What a finished game pays a player. To a proof, this is none if the game's `reward` doesn't
+// return.
+pub fn final_reward(position: any Game, player: Int) -> Reward? { position.reward(player) }
 
 // The position that a line of play leads to.
 pub spec fn after_line<G: Game>(position: G, line: [G.Move]) -> G? {

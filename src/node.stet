@@ -1,8 +1,9 @@
 // The search tree, and how one playout grows it.
-import ./bounds { Bounds, bounds_of_bystander, bounds_of_mover, unproven }
+import ./best_play { are_sound, can_end_in, ending_is_sound, is_no_better, unfold_best_play }
+import ./bounds { Bounds, allows, bounds_of_bystander, bounds_of_mover, unproven }
 import ./game {
-  BadAnswer, Game, RandomSource, after_move, checked_player_to_move, legal_moves, lists_moves_once,
-  pick_index,
+  BadAnswer, Game, RandomSource, Reward, after_line, after_move, checked_player_to_move,
+  is_legal_line, legal_moves, lists_moves_once, pick_index,
 }
 import ./playout { Playout }
 import ./recommend { MoveStats }
@@ -75,6 +76,12 @@ internal fn Node.for_position(position: any Game of Move, player_count: Size) ->
     result.stands_for(position) and result.has_moves_of(position) and result.visits == 0
   }
 
+  claim every win_decides_all: Bool {
+    if succeeds { result.is_sound(position, win_decides_all) }
+  } by {
+    ending_is_sound(result.proven, position, win_decides_all)
+  }
+
   var node = Node<Move> {}
   node.open(position, player_count)
   if node.moves.is_empty() {
@@ -90,6 +97,10 @@ fn Node.open(edit self, position: any Game of Move, player_count: Size) fails Ba
   claim if fails { identical(self, old self) }
   claim if succeeds and (old self).stands_for(position) {
     @stands_for(position) and @has_moves_of(position)
+  }
+
+  claim every win_decides_all: Bool {
+    if (old self).is_sound(position, win_decides_all) { @is_sound(position, win_decides_all) }
   }
 
   if not @moves.is_empty() { return }
@@ -113,6 +124,12 @@ internal fn Node.descend(edit self, move: Move, next: any Game of Move, player_c
     if (old self).child(move) is some(child) { @keeps_all_of(child) } else { @visits == 0 }
   }
 
+  claim every win_decides_all: Bool {
+    if succeeds and ((old self).child(move)?.is_sound(next, win_decides_all) else true) {
+      @is_sound(next, win_decides_all)
+    }
+  }
+
   if @moves.find(move) is some(index) and index < @children.size {
     @children[index].open(next, player_count)
     child = @children.swap_remove(index)
@@ -132,10 +149,15 @@ internal fn Node.visit(
   exploration: F64,
 ) -> Bool fails BadAnswer {
   spec position = old playout.position
+  spec win_decides_all = old playout.win_decides_all
 
   claim @visits == old @visits + if succeeds { 1 } else { 0 }
-  claim if (old self).stands_for(position) { @stands_for(position) }
+  claim playout.win_decides_all == win_decides_all
   claim if (old self).has_moves_of(position) { @has_moves_of(position) }
+  claim if (old self).stands_for(position) { @stands_for(position) }
+  claim if (old self).stands_for(position) and (old self).is_sound(position, win_decides_all) {
+    @is_sound(position, win_decides_all)
+  }
 
   if @visits > 0 and not @is_solved() { @open(playout.position, playout.rewards.size) }
   is_news = if @moves.is_empty() or @is_solved() {
@@ -157,10 +179,17 @@ fn Node.stop_playout(
   edit source: any RandomSource,
 ) -> Bool fails BadAnswer {
   spec position = old playout.position
+  spec win_decides_all = old playout.win_decides_all
 
   claim @visits == old @visits + if succeeds { 1 } else { 0 }
-  claim if (old self).stands_for(position) { @stands_for(position) }
+  claim playout.win_decides_all == win_decides_all
   claim if (old self).has_moves_of(position) { @has_moves_of(position) }
+  claim if (old self).stands_for(position) { @stands_for(position) }
+  claim if (old self).stands_for(position) and (old self).is_sound(position, win_decides_all) {
+    @is_sound(position, win_decides_all)
+  } by {
+    ending_is_sound(@proven, position, win_decides_all)
+  }
 
   var is_ending = false
   if @is_solved() { playout.pay(@proven) } else { is_ending = playout.finish(edit source) == 0 }
@@ -181,10 +210,15 @@ fn Node.pass_playout_down(
   exploration: F64,
 ) -> Bool fails BadAnswer {
   spec position = old playout.position
+  spec win_decides_all = old playout.win_decides_all
 
   claim @visits == old @visits + if succeeds { 1 } else { 0 }
-  claim if (old self).stands_for(position) { @stands_for(position) }
+  claim playout.win_decides_all == win_decides_all
   claim if (old self).has_moves_of(position) { @has_moves_of(position) }
+  claim if (old self).stands_for(position) { @stands_for(position) }
+  claim if (old self).stands_for(position) and (old self).is_sound(position, win_decides_all) {
+    @is_sound(position, win_decides_all)
+  }
 
   index = if @children.size < @moves.size {
     @children.size
@@ -207,6 +241,11 @@ fn Node.pass_playout_down(
   @visits += 1
   if is_news {
     proven = @bounds_from_children(playout.rewards.size, playout.win_decides_all)
+    proof @children_bound_best_play(position, win_decides_all)
+    prove if (old self).stands_for(position) and (old self).is_sound(position, win_decides_all) {
+      are_sound(proven, position, win_decides_all)
+    }
+
     is_news = proven != @proven
     @proven = proven
   }
@@ -223,6 +262,10 @@ fn Node.pass_playout_down(
 
 // Works out each player's bounds here.
 fn Node.bounds_from_children(self, player_count: Size, win_decides_all: Bool) -> List<Bounds> {
+  claim every outcome: List<Reward> {
+    if @could_settle_for(outcome, win_decides_all) { allows(result, outcome) }
+  }
+
   // Another move could only match a win, and it would then pay everybody the same.
   if win_decides_all
       and @children.first_where(child => child.bounds(@player).low == 1.0) is some(win) {
@@ -333,4 +376,88 @@ pub proof fn Node.listed_moves_are_found(
 
   prove every move in @moves { @moves.count_of(move) == 1 }
   prove every index in 0..@moves.size { @moves.find(@moves[index]) == index }
+}
+
+// Whether a line is legal, and leads to the position that this node is about.
+pub spec fn Node.ends_line(self, start: any Game of Move, line: [Move]) -> Bool {
+  is_legal_line(start, line) and after_line(start, line) is some(reached) and @stands_for(reached)
+}
+
+// Such a line can go on by any of this node's moves.
+pub proof fn Node.line_goes_on(self, start: any Game of Move, line: List<Move>, move: Move) {
+  claim if @ends_line(start, line) and @has_move(move) {
+    is_legal_line(start, line + [move])
+      and (@child(move)?.ends_line(start, line + [move]) else true)
+  }
+}
+
+// Whether the mover could settle for an outcome, as far as the children's bounds tell. One of its
+// moves allows it, none is sure to pay more, and a win that decides all allows it too.
+spec fn Node.could_settle_for(self, outcome: [Reward], win_decides_all: Bool) -> Bool {
+  @player < outcome.size
+    and (@children.size < @moves.size or any child in @children { allows(child.proven, outcome) })
+    and every child in @children {
+      child.bounds(@player).low <= outcome[@player]
+        and if win_decides_all and child.bounds(@player).low == 1.0 {
+          allows(child.proven, outcome)
+        }
+    }
+}
+
+// Whether best play stays within the bounds of this node, and of each node below.
+pub spec fn Node.is_sound(self, position: any Game of Move, win_decides_all: Bool) -> Bool {
+  are_sound(@proven, position, win_decides_all) and every index, child in @children {
+    after_move(position, @moves[index]) is some(next) and child.is_sound(next, win_decides_all)
+  }
+}
+
+// If the children's bounds are sound, the mover could settle for whatever best play ends in.
+proof fn Node.children_bound_best_play(self, position: any Game of Move, win_decides_all: Bool) {
+  claim if not @moves.is_empty()
+      and @has_moves_of(position)
+      and @is_sound(position, win_decides_all) {
+    every outcome: List<Reward> {
+      if can_end_in(position, outcome, win_decides_all) {
+        @could_settle_for(outcome, win_decides_all)
+      }
+    }
+  } by {
+    prove every outcome: List<Reward> {
+      if can_end_in(position, outcome, win_decides_all) {
+        @could_settle_for(outcome, win_decides_all)
+      }
+    } by {
+      @could_settle_for_best_play(position, outcome, win_decides_all)
+    }
+  }
+}
+
+// The same, for one outcome.
+proof fn Node.could_settle_for_best_play(
+  self,
+  position: any Game of Move,
+  outcome: [Reward],
+  win_decides_all: Bool,
+) {
+  require not @moves.is_empty(),
+    @has_moves_of(position),
+    @is_sound(position, win_decides_all),
+    can_end_in(position, outcome, win_decides_all)
+  claim @could_settle_for(outcome, win_decides_all)
+
+  unfold_best_play(position, outcome, win_decides_all)
+  prove every move in @moves { legal_moves(position).has(move) }
+  prove every move in legal_moves(position) { @moves.has(move) }
+  prove @player < outcome.size
+  prove every index, child in @children {
+    after_move(position, @moves[index]) is some(next)
+      and are_sound(child.proven, next, win_decides_all)
+  }
+
+  prove @children.size < @moves.size or any child in @children { allows(child.proven, outcome) }
+  prove every child in @children {
+    any other: List<Reward> {
+      allows(child.proven, other) and is_no_better(other, outcome, @player, win_decides_all)
+    }
+  }
 }

@@ -1,6 +1,6 @@
 // Plays trial games to their end.
 import ./bounds { Bounds }
-import ./game { BadAnswer, Game, RandomSource, Reward, pick_index }
+import ./game { BadAnswer, Game, RandomSource, Reward, legal_moves, pick_index }
 
 // The trial game that's under way. One of these serves all of a search's trials.
 pub type Playout<G: Game> {
@@ -12,6 +12,7 @@ pub type Playout<G: Game> {
   // If a win decides all, this has the rewards from the first win that was seen for each player.
   first_wins: List<List<Reward>?>,
 }
+  claim every method { @win_decides_all == old @win_decides_all }
 
 pub fn Playout.new(take position: G, player_count: Size) -> Playout<G> {
   Playout {
@@ -25,8 +26,18 @@ pub fn Playout.new(take position: G, player_count: Size) -> Playout<G> {
 
 // Plays random moves until the game is over, and sets the rewards. Returns how many it played.
 pub fn Playout.finish(edit self, edit source: any RandomSource) -> Int fails BadAnswer {
+  spec start = old @position
+
+  claim if succeeds { (result == 0) == legal_moves(start).is_empty() }
+  claim if succeeds and result == 0 {
+    every player, reward in @rewards { reward == start.reward(player) }
+  }
+
   var played = 0
   loop {
+    invariant played >= 0
+      and if played == 0 { identical(@position, start) } else { not legal_moves(start).is_empty() }
+
     @moves.clear()
     @position.add_legal_moves(edit @moves)
     if @moves.is_empty() { break }

@@ -1,8 +1,9 @@
 // A game's current position, and the tree that has grown from it.
-import ./bounds { Bounds, unproven }
+import ./best_play { can_end_in }
+import ./bounds { Bounds, is_within, unproven }
 import ./game {
-  BadAnswer, Game, RandomSource, Reward, after_line, after_move, checked_player_count,
-  is_legal_line, legal_moves, lists_moves_once,
+  BadAnswer, Game, RandomSource, Reward, after_move, checked_player_count, is_legal_line,
+  legal_moves, lists_moves_once,
 }
 import ./node { Node }
 import ./playout { Playout }
@@ -30,7 +31,9 @@ pub type Search<G: Game> {
     if (old self).is_valid() { @is_valid() }
   }
   claim every method {
-    identical(@options, old @options) and @player_count == old @player_count
+    identical(@options, old @options)
+      and @player_count == old @player_count
+      and @playout.win_decides_all == old @playout.win_decides_all
   }
 
 pub data IllegalMove {}
@@ -42,6 +45,7 @@ IllegalMove is Shown {
 // Starts a search from a position, with an empty tree.
 pub fn Search.new(take position: G, options: Options = Options {}) -> Search<G> fails BadAnswer {
   claim if succeeds { result.is_valid() }
+  claim if succeeds { result.playout.win_decides_all == position.win_decides_all() }
   claim if succeeds {
     identical(result.position, position) and identical(result.options, options)
   }
@@ -155,18 +159,10 @@ pub fn Search.expected_line(self) -> List<G.Move> {
       identical(line.first(), @best_move())
     }
 
-    invariant if @is_valid() {
-      is_legal_line(@position, line)
-        and after_line(@position, line) is some(reached)
-        and node.stands_for(reached)
-    }
+    invariant if @is_valid() { node.ends_line(@position, line) }
 
-    prove if @is_valid() {
-      after_line(@position, line) is some(reached) and legal_moves(reached).has(move)
-    }
-
+    proof node.line_goes_on(@position, line, move)
     line.push(move)
-    prove if @is_valid() { is_legal_line(@position, line) }
     node = node.child(move) else break
   }
 
@@ -192,7 +188,17 @@ fn Search.best_move_at(self, node: Node<G.Move>) -> G.Move? {
 // keeps it so. It isn't a claim on the type, which an importer would have to prove before relying
 // on any other claim, and couldn't if its game logs or has floats in its moves.
 pub spec fn Search.is_valid(self) -> Bool {
-  @root.stands_for(@position) and @root.has_moves_of(@position)
+  @root.stands_for(@position)
+    and @root.has_moves_of(@position)
+    and @root.is_sound(@position, @playout.win_decides_all)
+}
+
+// Whatever best play ends in is within the bounds that a user reads at the root. By advancing, that
+// can be any node of the tree.
+pub proof fn Search.bounds_hold(self, outcome: List<Reward>) {
+  claim if @is_valid() and can_end_in(@position, outcome, @playout.win_decides_all) {
+    every player, reward in outcome { is_within(reward, @root.bounds(player)) }
+  }
 }
 
 // What the tree has proven about a move, for the player whose turn the game says it is.
