@@ -1,4 +1,6 @@
 // The search tree, and how one playout grows it.
+part node_claims, node_lemmas
+
 import ./best_play { are_sound, can_end_in, ending_is_sound, is_no_better, unfold_best_play }
 import ./bounds { Bounds, allows, bounds_of_bystander, bounds_of_mover, unproven }
 import ./game {
@@ -241,7 +243,7 @@ fn Node.pass_playout_down(
   @visits += 1
   if is_news {
     proven = @bounds_from_children(playout.rewards.size, playout.win_decides_all)
-    proof @children_bound_best_play(position, win_decides_all)
+    proof children_bound_best_play(self, position, win_decides_all)
     prove if (old self).stands_for(position) and (old self).is_sound(position, win_decides_all) {
       are_sound(proven, position, win_decides_all)
     }
@@ -305,159 +307,4 @@ fn Node.best_solved_child(self) -> read Node<Move>? {
 fn Node.estimate(self, player: Size) -> F64 {
   bounds = @bounds(player)
   (@totals[player] / F64(@visits)).clamp(bounds.low, bounds.high)
-}
-
-// Whether this node has another's counts, rewards and bounds, and the same tree below it. If the
-// other knows its moves, then this has the same ones, tried or not, and the same mover.
-pub spec fn Node.keeps_all_of(self, other: Node<Move>) -> Bool {
-  @visits == other.visits
-    and @stopped == other.stopped
-    and identical(@totals, other.totals)
-    and identical(@proven, other.proven)
-    and identical(@children, other.children)
-    and (other.moves.is_empty() or (identical(@moves, other.moves) and @player == other.player))
-}
-
-// Whether a list has each of this node's moves once, with that move's own statistics.
-pub spec fn Node.is_listed_by(self, list: [MoveStats<Move>]) -> Bool {
-  is_permutation(list.map(stats => stats.move), @moves)
-    and (every index in 0..@moves.size {
-      any stats in list { @has_stats_at(index, stats) }
-    })
-    and (every stats in list {
-      any index in 0..@moves.size { @has_stats_at(index, stats) }
-    })
-}
-
-// Whether these are the statistics of the move at an index, for the player who would make it.
-spec fn Node.has_stats_at(self, index: Int, stats: MoveStats<Move>) -> Bool {
-  require 0 <= index < @moves.size
-
-  child = @children.get(index)
-  identical(stats.move, @moves[index])
-    and stats.visits == (child?.visits else 0)
-    and identical(stats.mean_reward, child?.mean_reward(@player))
-    and identical(stats.bounds, child?.bounds(@player) else unproven)
-}
-
-// Whether this node has just the position's legal moves, in any order, and knows whose they are.
-pub spec fn Node.has_moves_of(self, position: any Game of Move) -> Bool {
-  is_permutation(@moves, legal_moves(position))
-    and (@moves.is_empty() or @player == position.player_to_move())
-}
-
-// Whether this node is about a position, and each node below is about the one that its move leads
-// to.
-pub spec fn Node.stands_for(self, position: any Game of Move) -> Bool {
-  (@moves.is_empty() or @has_moves_of(position)) and every index, child in @children {
-    after_move(position, @moves[index]) is some(next) and child.stands_for(next)
-  }
-}
-
-// Whether these are a player's statistics at the node that `child` finds for their move.
-pub spec fn Node.has_stats_for(self, player: Int, stats: MoveStats<Move>) -> Bool {
-  child = @child(stats.move)
-  stats.visits == (child?.visits else 0)
-    and identical(stats.mean_reward, child?.mean_reward(player))
-    and identical(stats.bounds, child?.bounds(player) else unproven)
-}
-
-// If no move is there twice, looking one up finds the node that its statistics came from.
-pub proof fn Node.listed_moves_are_found(
-  self,
-  list: [MoveStats<Move>],
-  position: any Game of Move,
-) {
-  require @is_listed_by(list), @has_moves_of(position), lists_moves_once(position)
-  claim every stats in list { @has_stats_for(position.player_to_move(), stats) }
-  claim every move in legal_moves(position) {
-    any stats in list { identical(stats.move, move) }
-  }
-
-  prove every move in @moves { @moves.count_of(move) == 1 }
-  prove every index in 0..@moves.size { @moves.find(@moves[index]) == index }
-}
-
-// Whether a line is legal, and leads to the position that this node is about.
-pub spec fn Node.ends_line(self, start: any Game of Move, line: [Move]) -> Bool {
-  is_legal_line(start, line) and after_line(start, line) is some(reached) and @stands_for(reached)
-}
-
-// Such a line can go on by any of this node's moves.
-pub proof fn Node.line_goes_on(self, start: any Game of Move, line: List<Move>, move: Move) {
-  claim if @ends_line(start, line) and @has_move(move) {
-    is_legal_line(start, line + [move])
-      and (@child(move)?.ends_line(start, line + [move]) else true)
-  }
-}
-
-// Whether the mover could settle for an outcome, as far as the children's bounds tell. One of its
-// moves allows it, none is sure to pay more, and a win that decides all allows it too.
-spec fn Node.could_settle_for(self, outcome: [Reward], win_decides_all: Bool) -> Bool {
-  @player < outcome.size
-    and (@children.size < @moves.size or any child in @children { allows(child.proven, outcome) })
-    and every child in @children {
-      child.bounds(@player).low <= outcome[@player]
-        and if win_decides_all and child.bounds(@player).low == 1.0 {
-          allows(child.proven, outcome)
-        }
-    }
-}
-
-// Whether best play stays within the bounds of this node, and of each node below.
-pub spec fn Node.is_sound(self, position: any Game of Move, win_decides_all: Bool) -> Bool {
-  are_sound(@proven, position, win_decides_all) and every index, child in @children {
-    after_move(position, @moves[index]) is some(next) and child.is_sound(next, win_decides_all)
-  }
-}
-
-// If the children's bounds are sound, the mover could settle for whatever best play ends in.
-proof fn Node.children_bound_best_play(self, position: any Game of Move, win_decides_all: Bool) {
-  claim if not @moves.is_empty()
-      and @has_moves_of(position)
-      and @is_sound(position, win_decides_all) {
-    every outcome: List<Reward> {
-      if can_end_in(position, outcome, win_decides_all) {
-        @could_settle_for(outcome, win_decides_all)
-      }
-    }
-  } by {
-    prove every outcome: List<Reward> {
-      if can_end_in(position, outcome, win_decides_all) {
-        @could_settle_for(outcome, win_decides_all)
-      }
-    } by {
-      @could_settle_for_best_play(position, outcome, win_decides_all)
-    }
-  }
-}
-
-// The same, for one outcome.
-proof fn Node.could_settle_for_best_play(
-  self,
-  position: any Game of Move,
-  outcome: [Reward],
-  win_decides_all: Bool,
-) {
-  require not @moves.is_empty(),
-    @has_moves_of(position),
-    @is_sound(position, win_decides_all),
-    can_end_in(position, outcome, win_decides_all)
-  claim @could_settle_for(outcome, win_decides_all)
-
-  unfold_best_play(position, outcome, win_decides_all)
-  prove every move in @moves { legal_moves(position).has(move) }
-  prove every move in legal_moves(position) { @moves.has(move) }
-  prove @player < outcome.size
-  prove every index, child in @children {
-    after_move(position, @moves[index]) is some(next)
-      and are_sound(child.proven, next, win_decides_all)
-  }
-
-  prove @children.size < @moves.size or any child in @children { allows(child.proven, outcome) }
-  prove every child in @children {
-    any other: List<Reward> {
-      allows(child.proven, other) and is_no_better(other, outcome, @player, win_decides_all)
-    }
-  }
 }

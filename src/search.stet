@@ -5,7 +5,7 @@ import ./game {
   BadAnswer, Game, RandomSource, Reward, after_move, checked_player_count, is_legal_line,
   legal_moves, lists_moves_once,
 }
-import ./node { Node }
+import ./node { Node, line_goes_on, listed_moves_are_found }
 import ./playout { Playout }
 import ./recommend { MoveStats, is_defensible, recommend }
 
@@ -107,7 +107,7 @@ pub fn Search.moves(self) -> List<MoveStats<G.Move>> {
   claim if @is_valid() and lists_moves_once(@position) {
     every stats in result { @root.has_stats_for(@position.player_to_move(), stats) }
   } by {
-    @root.listed_moves_are_found(result, @position)
+    listed_moves_are_found(@root, result, @position)
   }
 
   @root.move_stats()
@@ -139,7 +139,7 @@ pub fn Search.best_move(self) -> G.Move? {
         and (@bounds_after(move).high > loss or @bounds_after(other).high <= loss)
     }
   } by {
-    @root.listed_moves_are_found(moves, @position)
+    listed_moves_are_found(@root, moves, @position)
   }
 
   @best_move_at(@root)
@@ -161,7 +161,7 @@ pub fn Search.expected_line(self) -> List<G.Move> {
 
     invariant if @is_valid() { node.ends_line(@position, line) }
 
-    proof node.line_goes_on(@position, line, move)
+    proof line_goes_on(node, @position, line, move)
     line.push(move)
     node = node.child(move) else break
   }
@@ -193,8 +193,7 @@ pub spec fn Search.is_valid(self) -> Bool {
     and @root.is_sound(@position, @playout.win_decides_all)
 }
 
-// Whatever best play ends in is within the bounds that a user reads at the root. By advancing, that
-// can be any node of the tree.
+// Whatever best play ends in is within the bounds that a user reads at the root.
 pub proof fn Search.bounds_hold(self, outcome: List<Reward>) {
   claim if @is_valid() and can_end_in(@position, outcome, @playout.win_decides_all) {
     every player, reward in outcome { is_within(reward, @root.bounds(player)) }

@@ -1,0 +1,82 @@
+// The terms that the claims about a tree are stated in.
+part of node
+
+// Whether this node has another's counts, rewards and bounds, and the same tree below it. If the
+// other knows its moves, then this has the same ones, tried or not, and the same mover.
+pub spec fn Node.keeps_all_of(self, other: Node<Move>) -> Bool {
+  @visits == other.visits
+    and @stopped == other.stopped
+    and identical(@totals, other.totals)
+    and identical(@proven, other.proven)
+    and identical(@children, other.children)
+    and (other.moves.is_empty() or (identical(@moves, other.moves) and @player == other.player))
+}
+
+// Whether a list has each of this node's moves once, with that move's own statistics.
+pub spec fn Node.is_listed_by(self, list: [MoveStats<Move>]) -> Bool {
+  is_permutation(list.map(stats => stats.move), @moves)
+    and (every index in 0..@moves.size {
+      any stats in list { @has_stats_at(index, stats) }
+    })
+    and (every stats in list {
+      any index in 0..@moves.size { @has_stats_at(index, stats) }
+    })
+}
+
+// Whether these are the statistics of the move at an index, for the player who would make it.
+spec fn Node.has_stats_at(self, index: Int, stats: MoveStats<Move>) -> Bool {
+  require 0 <= index < @moves.size
+
+  child = @children.get(index)
+  identical(stats.move, @moves[index])
+    and stats.visits == (child?.visits else 0)
+    and identical(stats.mean_reward, child?.mean_reward(@player))
+    and identical(stats.bounds, child?.bounds(@player) else unproven)
+}
+
+// Whether these are a player's statistics at the node that `child` finds for their move.
+pub spec fn Node.has_stats_for(self, player: Int, stats: MoveStats<Move>) -> Bool {
+  child = @child(stats.move)
+  stats.visits == (child?.visits else 0)
+    and identical(stats.mean_reward, child?.mean_reward(player))
+    and identical(stats.bounds, child?.bounds(player) else unproven)
+}
+
+// Whether this node has just the position's legal moves, in any order, and knows whose they are.
+pub spec fn Node.has_moves_of(self, position: any Game of Move) -> Bool {
+  is_permutation(@moves, legal_moves(position))
+    and (@moves.is_empty() or @player == position.player_to_move())
+}
+
+// Whether this node is about a position, and each node below is about the one that its move leads
+// to.
+pub spec fn Node.stands_for(self, position: any Game of Move) -> Bool {
+  (@moves.is_empty() or @has_moves_of(position)) and every index, child in @children {
+    after_move(position, @moves[index]) is some(next) and child.stands_for(next)
+  }
+}
+
+// Whether a line is legal, and leads to the position that this node is about.
+pub spec fn Node.ends_line(self, start: any Game of Move, line: [Move]) -> Bool {
+  is_legal_line(start, line) and after_line(start, line) is some(reached) and @stands_for(reached)
+}
+
+// Whether best play stays within the bounds of this node, and of each node below.
+pub spec fn Node.is_sound(self, position: any Game of Move, win_decides_all: Bool) -> Bool {
+  are_sound(@proven, position, win_decides_all) and every index, child in @children {
+    after_move(position, @moves[index]) is some(next) and child.is_sound(next, win_decides_all)
+  }
+}
+
+// Whether the mover could settle for an outcome, as far as the children's bounds tell. One of its
+// moves allows it, none is sure to pay more, and a win that decides all allows it too.
+spec fn Node.could_settle_for(self, outcome: [Reward], win_decides_all: Bool) -> Bool {
+  @player < outcome.size
+    and (@children.size < @moves.size or any child in @children { allows(child.proven, outcome) })
+    and every child in @children {
+      child.bounds(@player).low <= outcome[@player]
+        and if win_decides_all and child.bounds(@player).low == 1.0 {
+          allows(child.proven, outcome)
+        }
+    }
+}
