@@ -81,22 +81,3 @@ pub proof fn unfold_best_play<G: Game>(position: G, outcome: [Reward], win_decid
     }
   }
 }
-
-// A finished game's bounds may be its exact rewards.
-pub proof fn ending_is_sound(proven: [Bounds], position: any Game, win_decides_all: Bool) {
-  claim if legal_moves(position).is_empty() and every player, bounds in proven {
-    bounds.low == final_reward(position, player) and bounds.high == bounds.low
-  } {
-    are_sound(proven, position, win_decides_all)
-  }
-
-  prove every outcome: List<Reward> {
-    if legal_moves(position).is_empty() and can_end_in(position, outcome, win_decides_all) {
-      every player, reward in outcome { reward == final_reward(position, player) }
-    }
-  } by {
-    if can_end_in(position, outcome, win_decides_all) {
-      unfold_best_play(position, outcome, win_decides_all)
-    }
-  }
-}

@@ -1,7 +1,7 @@
 // The search tree, and how one playout grows it.
 part node_claims, node_lemmas
 
-import ./best_play { are_sound, can_end_in, ending_is_sound, is_no_better, unfold_best_play }
+import ./best_play { are_sound, can_end_in, is_no_better, unfold_best_play }
 import ./bounds { Bounds, allows, bounds_of_bystander, bounds_of_mover, unproven }
 import ./game {
   BadAnswer, Game, RandomSource, Reward, after_line, after_move, checked_player_to_move,
@@ -80,8 +80,6 @@ internal fn Node.for_position(position: any Game of Move, player_count: Size) ->
 
   claim every win_decides_all: Bool {
     if succeeds { result.is_sound(position, win_decides_all) }
-  } by {
-    ending_is_sound(result.proven, position, win_decides_all)
   }
 
   var node = Node<Move> {}
@@ -189,8 +187,6 @@ fn Node.stop_playout(
   claim if (old self).stands_for(position) { @stands_for(position) }
   claim if (old self).stands_for(position) and (old self).is_sound(position, win_decides_all) {
     @is_sound(position, win_decides_all)
-  } by {
-    ending_is_sound(@proven, position, win_decides_all)
   }
 
   var is_ending = false

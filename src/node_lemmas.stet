@@ -63,16 +63,11 @@ proof fn could_settle_for_best_play<G: Game>(
   claim node.could_settle_for(outcome, win_decides_all)
 
   unfold_best_play(position, outcome, win_decides_all)
-  prove every move in node.moves { legal_moves(position).has(move) }
-  prove every move in legal_moves(position) { node.moves.has(move) }
-  prove node.player < outcome.size
   prove every index, child in node.children {
     after_move(position, node.moves[index]) is some(next)
       and are_sound(child.proven, next, win_decides_all)
   }
 
-  prove node.children.size < node.moves.size
-    or any child in node.children { allows(child.proven, outcome) }
   prove every child in node.children {
     any other: List<Reward> {
       allows(child.proven, other) and is_no_better(other, outcome, node.player, win_decides_all)

@@ -138,8 +138,6 @@ pub fn Search.best_move(self) -> G.Move? {
       @bounds_after(move).high >= @bounds_after(other).low
         and (@bounds_after(move).high > loss or @bounds_after(other).high <= loss)
     }
-  } by {
-    listed_moves_are_found(@root, moves, @position)
   }
 
   @best_move_at(@root)
