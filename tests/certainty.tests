@@ -33,6 +33,73 @@ test "best play stays within every node's bounds, all through a game" (maze: Maz
   }
 }
 
+// What a position's moves prove for a player. The mover gets the best of them, and another player
+// gets what any move gives it that the mover might make.
+fn bounds_by_moves(node: Node<Int>, spot: Spot, player: Int) -> Bounds {
+  mover = spot.mover()
+  in_hand = spot.moves().map(move => bounds_after(node, move, mover).low).max() else 0.0
+  candidates = spot.moves().filter(move => {
+    bounds = bounds_after(node, move, mover)
+    if spot.win_decides_all() and in_hand == 1.0 {
+      bounds.low == 1.0
+    } else {
+      bounds.high >= in_hand
+    }
+  })
+
+  gets = candidates.map(move => bounds_after(node, move, player))
+  low = if player == mover { in_hand } else { gets.map(bounds => bounds.low).min() else 0.0 }
+  Bounds { low, high: gets.map(bounds => bounds.high).max() else 1.0 }
+}
+
+fn bounds_after(node: Node<Int>, move: Int, player: Int) -> Bounds {
+  node.child(move)?.bounds(player) else Bounds { low: 0.0, high: 1.0 }
+}
+
+fn expect_bounds_are_tight(node: Node<Int>, spot: Spot) {
+  bounds = List.filled_by(spot.maze.players, player => node.bounds(player))
+  expect node.is_solved() == bounds.all(each => each.low == each.high)
+  expect bounds == List.filled_by(spot.maze.players, player => {
+    if spot.moves().is_empty() { return Bounds.exactly(spot.reward(player)) }
+    bounds_by_moves(node, spot, player)
+  })
+
+  for move in spot.moves() {
+    expect_bounds_are_tight(node.child(move) else continue, spot.after(move))
+  }
+}
+
+// Bounds of 0 to 1 are never wrong, so the proofs wouldn't notice a search that learned nothing.
+test "every node's bounds say all that its moves prove, after each playout" (maze: Maze, seed: u8) {
+  var search = Search.new(maze.start()), rng = random.new(seed)
+  loop {
+    for _ in 0..rng.below(60) {
+      search.run(1, edit rng)
+      expect_bounds_are_tight(search.root, search.position)
+      if search.root.is_solved() { break }
+    }
+
+    search.advance(rng.choice(search.position.moves()) else break)
+  }
+}
+
+test "a position isn't solved while any one player's reward is in doubt, however little" {
+  doubted = each(1..9)
+  endings = [0.5, 0.5000001].map(reward => {
+    Script.ending(List.filled_by(9, player => if player == doubted {
+      Reward(reward)
+    } else {
+      0.25
+    }))
+  })
+
+  var search = Search.new(Script.turn(0, endings)), rng = random.new(1)
+  search.run(10, edit rng)
+  expect search.root.bounds(doubted) == Bounds { low: 0.5, high: 0.5000001 }
+  expect search.root.mean_reward(doubted) is some(mean) and 0.5 < mean < 0.5000001
+  expect not search.root.is_solved()
+}
+
 test "a small game is solved, and the search then stops" {
   stones = each(1..=12)
   var search = Search.new(Nim { stones }), rng = random.new(1)
