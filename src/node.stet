@@ -78,6 +78,7 @@ internal fn Node.for_position(position: any Game of Move, player_count: Size) ->
     result.stands_for(position) and result.has_moves_of(position) and result.visits == 0
   }
 
+  claim if succeeds { result.is_for_players(player_count) }
   claim every win_decides_all: Bool {
     if succeeds { result.is_sound(position, win_decides_all) }
   }
@@ -124,6 +125,7 @@ internal fn Node.descend(edit self, move: Move, next: any Game of Move, player_c
     if (old self).child(move) is some(child) { @keeps_all_of(child) } else { @visits == 0 }
   }
 
+  claim if (old self).is_for_players(player_count) { @is_for_players(player_count) }
   claim every win_decides_all: Bool {
     if succeeds and ((old self).child(move)?.is_sound(next, win_decides_all) else true) {
       @is_sound(next, win_decides_all)
@@ -150,9 +152,11 @@ internal fn Node.visit(
 ) -> Bool fails BadAnswer {
   spec position = old playout.position
   spec win_decides_all = old playout.win_decides_all
+  spec player_count = old playout.rewards.size
 
   claim @visits == old @visits + if succeeds { 1 } else { 0 }
-  claim playout.win_decides_all == win_decides_all
+  claim playout.win_decides_all == win_decides_all and playout.rewards.size == player_count
+  claim if (old self).is_for_players(player_count) { @is_for_players(player_count) }
   claim if (old self).has_moves_of(position) { @has_moves_of(position) }
   claim if (old self).stands_for(position) { @stands_for(position) }
   claim if (old self).stands_for(position) and (old self).is_sound(position, win_decides_all) {
@@ -180,9 +184,11 @@ fn Node.stop_playout(
 ) -> Bool fails BadAnswer {
   spec position = old playout.position
   spec win_decides_all = old playout.win_decides_all
+  spec player_count = old playout.rewards.size
 
   claim @visits == old @visits + if succeeds { 1 } else { 0 }
-  claim playout.win_decides_all == win_decides_all
+  claim playout.win_decides_all == win_decides_all and playout.rewards.size == player_count
+  claim if (old self).is_for_players(player_count) { @is_for_players(player_count) }
   claim if (old self).has_moves_of(position) { @has_moves_of(position) }
   claim if (old self).stands_for(position) { @stands_for(position) }
   claim if (old self).stands_for(position) and (old self).is_sound(position, win_decides_all) {
@@ -209,9 +215,11 @@ fn Node.pass_playout_down(
 ) -> Bool fails BadAnswer {
   spec position = old playout.position
   spec win_decides_all = old playout.win_decides_all
+  spec player_count = old playout.rewards.size
 
   claim @visits == old @visits + if succeeds { 1 } else { 0 }
-  claim playout.win_decides_all == win_decides_all
+  claim playout.win_decides_all == win_decides_all and playout.rewards.size == player_count
+  claim if (old self).is_for_players(player_count) { @is_for_players(player_count) }
   claim if (old self).has_moves_of(position) { @has_moves_of(position) }
   claim if (old self).stands_for(position) { @stands_for(position) }
   claim if (old self).stands_for(position) and (old self).is_sound(position, win_decides_all) {
@@ -260,6 +268,7 @@ fn Node.pass_playout_down(
 
 // Works out each player's bounds here.
 fn Node.bounds_from_children(self, player_count: Size, win_decides_all: Bool) -> List<Bounds> {
+  claim if @is_for_players(player_count) { result.size == player_count }
   claim every outcome: List<Reward> {
     if @could_settle_for(outcome, win_decides_all) { allows(result, outcome) }
   }

@@ -68,6 +68,12 @@ pub spec fn Node.is_sound(self, position: any Game of Move, win_decides_all: Boo
   }
 }
 
+// Whether this node and each node below has bounds for just this many players, or for none yet.
+pub spec fn Node.is_for_players(self, player_count: Int) -> Bool {
+  (@proven.is_empty() or @proven.size == player_count)
+    and every child in @children { child.is_for_players(player_count) }
+}
+
 // Whether the mover could settle for an outcome, as far as the children's bounds tell. One of its
 // moves allows it, none is sure to pay more, and a win that decides all allows it too.
 spec fn Node.could_settle_for(self, outcome: [Reward], win_decides_all: Bool) -> Bool {

@@ -6,13 +6,15 @@ import ./game { BadAnswer, Game, RandomSource, Reward, legal_moves, pick_index }
 pub type Playout<G: Game> {
   pub position: G,
   // What each player got from the trial, once it has finished.
-  pub rewards: List<Reward>,
+  pub readonly rewards: List<Reward>,
   moves: List<G.Move>,
   pub readonly win_decides_all: Bool,
   // If a win decides all, this has the rewards from the first win that was seen for each player.
   first_wins: List<List<Reward>?>,
 }
-  claim every method { @win_decides_all == old @win_decides_all }
+  claim every method {
+    @win_decides_all == old @win_decides_all and @rewards.size == old @rewards.size
+  }
 
 pub fn Playout.new(take position: G, player_count: Size) -> Playout<G> {
   Playout {

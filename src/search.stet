@@ -45,6 +45,7 @@ IllegalMove is Shown {
 // Starts a search from a position, with an empty tree.
 pub fn Search.new(take position: G, options: Options = Options {}) -> Search<G> fails BadAnswer {
   claim if succeeds { result.is_valid() }
+  claim if succeeds { result.player_count == position.player_count() }
   claim if succeeds { result.playout.win_decides_all == position.win_decides_all() }
   claim if succeeds {
     identical(result.position, position) and identical(result.options, options)
@@ -189,12 +190,26 @@ pub spec fn Search.is_valid(self) -> Bool {
   @root.stands_for(@position)
     and @root.has_moves_of(@position)
     and @root.is_sound(@position, @playout.win_decides_all)
+    and @root.is_for_players(@player_count)
+    and @playout.rewards.size == @player_count
 }
 
 // Whatever best play ends in is within the bounds that a user reads at the root.
 pub proof fn Search.bounds_hold(self, outcome: List<Reward>) {
   claim if @is_valid() and can_end_in(@position, outcome, @playout.win_decides_all) {
     every player, reward in outcome { is_within(reward, @root.bounds(player)) }
+  }
+}
+
+// Once the root is solved, best play gives every player just the reward that a user reads there.
+pub proof fn Search.solution_is_exact(self, outcome: List<Reward>) {
+  require outcome.size == @player_count
+  claim if @is_valid()
+      and @root.is_solved()
+      and can_end_in(@position, outcome, @playout.win_decides_all) {
+    every player, reward in outcome {
+      @root.bounds(player).low == reward and @root.bounds(player).high == reward
+    }
   }
 }
 
