@@ -141,6 +141,13 @@ pub fn Search.best_move(self) -> G.Move? {
     }
   }
 
+  // A proven win is never passed up for a move that only might win.
+  claim if @is_valid() and lists_moves_once(@position) and result is some(move) {
+    every other in legal {
+      if @bounds_after(other).low == 1.0 { @bounds_after(move).low == 1.0 }
+    }
+  }
+
   @best_move_at(@root)
 }
 
