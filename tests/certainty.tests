@@ -214,3 +214,23 @@ test "a game that wrongly says that a win decides all is refused" (seed: u8) {
   search.run(1, edit rng)
   expect search.run(1, edit rng) fails BadAnswer.wins_differ(0)
 }
+
+type Halves = Int where 0 <= it <= 2
+
+// Teams win together, so any of a game's winners may be the one whose wins differ.
+test "two endings are refused just when they share a winner and pay differently" (
+  halves: List<(Halves, Halves)>,
+) {
+  if halves.is_empty() { return }
+  first = halves.map(pair => Reward(F64(pair.0) / 2.0))
+  second = halves.map(pair => Reward(F64(pair.1) / 2.0))
+  game = Script.turn(0, [delayed(9, :ending(first)), delayed(9, :ending(second))])
+  var search = Search.new(game), rng = random.new(1)
+  search.run(1, edit rng)
+  if first != second and halves.find((2, 2)) is some(winner) {
+    expect search.run(1, edit rng) fails BadAnswer.wins_differ(winner)
+    expect search.root.visits == 1
+  } else {
+    expect search.run(1, edit rng) succeeds
+  }
+}
