@@ -1,6 +1,6 @@
 // The recommended move, the visit counts and the expected line.
 import random
-import ../mcts { Bounds, MoveStats, Node, Search }
+import ../mcts { Bounds, MoveStats, Node, Reward, Search }
 import ./games { Nim }
 import ./model { Maze, Script, Spot, delayed }
 
@@ -40,6 +40,14 @@ test "with equal visits, each player is recommended the move that has paid it mo
   var search = Search.new(Script.turn(mover, favors)), rng = random.new(1)
   search.run(4, edit rng)
   expect search.best_move() == mover
+}
+
+test "unless the options say otherwise, only a reward of 0 is a loss" {
+  (reward, best) = each((Reward(0.0), 1), (Reward(1e-9), 0))
+  var search = Search.new(Script.turn(0, [:ending([reward]), delayed(60, :ending([0.0]))]))
+  var rng = random.new(1)
+  search.run(10, edit rng)
+  expect search.best_move() == best
 }
 
 fn expect_moves_match_tree(listed: [MoveStats<Int>], node: Node<Int>, spot: Spot) {

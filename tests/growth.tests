@@ -127,6 +127,30 @@ test "two short runs grow the same tree as one long one" (seed: u8, first: u8, s
   expect whole.root == split.root
 }
 
+// A user's own source, which passes on a generator's numbers.
+data Relay { rng: random.Rng }
+
+Relay is RandomSource {
+  fn number_below(edit self, count: Size) -> Int { @rng.below(count) }
+}
+
+test "the same random numbers play the same game, however many moves there are" (seed: u8) {
+  width = each(2, 9, 40)
+  replies = Script.turn(1, List.filled_by(width, n => :ending([Reward(F64(n % 5) / 8.0), 0.5])))
+  game = Script.turn(0, List.filled(width, replies))
+  var direct = Search.new(game), relayed = Search.new(game)
+  var rng = random.new(seed), relay = Relay { rng: random.new(seed) }
+  loop {
+    direct.run(30, edit rng)
+    relayed.run(30, edit relay)
+    expect direct.root == relayed.root and direct.expected_line() == relayed.expected_line()
+    direct.advance(direct.best_move() else break)
+    relayed.advance(relayed.best_move() else break)
+  }
+
+  expect direct.position == relayed.position
+}
+
 test "a game needs a player" {
   players = each(0, -1)
   expect Search.new(Levers { players }) fails BadAnswer.player_count(players)
