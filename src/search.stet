@@ -101,6 +101,7 @@ pub fn Search.advance(edit self, move: G.Move) fails IllegalMove | BadAnswer {
 // since a move gets no more visits once it's solved.
 pub fn Search.moves(self) -> List<MoveStats<G.Move>> {
   claim @root.is_listed_by(result)
+  claim every i in 1..result.size { result[i - 1].visits >= result[i].visits }
   claim if @is_valid() {
     is_permutation(result.map(stats => stats.move), legal_moves(@position))
   }
