@@ -50,6 +50,19 @@ test "unless the options say otherwise, only a reward of 0 is a loss" {
   expect search.best_move() == best
 }
 
+test "it doesn't settle for a reward that another move is sure of, and may beat" (seed: u8) {
+  draw = Script.ending([0.5, 0.5])
+  loss = Script.ending([0.0, 1.0])
+  hidden_win = delayed(60, :turn(0, List.filled(40, loss) + [:ending([1.0, 0.0])]))
+  var search = Search.new(Script.turn(0, [delayed(9, draw), :turn(0, [draw, loss, hidden_win])]))
+  var rng = random.new(seed)
+  while search.root.child(0)?.is_solved() != true { search.run(1, edit rng) }
+  while search.root.child(1)?.bounds(0).low != 0.5 { search.run(1, edit rng) }
+  expect search.root.child(0)?.bounds(0) == Bounds.exactly(0.5)
+  expect search.root.child(1)?.bounds(0) == Bounds { low: 0.5, high: 1.0 }
+  expect search.best_move() == 1
+}
+
 fn expect_moves_match_tree(listed: [MoveStats<Int>], node: Node<Int>, spot: Spot) {
   expect listed.map(stats => stats.move).sorted() == spot.moves()
   expect listed.map(stats => stats.visits).reversed().is_sorted()
