@@ -83,6 +83,11 @@ pub spec fn is_within(reward: Reward, bounds: Bounds) -> Bool {
   bounds.low <= reward <= bounds.high
 }
 
+// Whether a move can't pay more than another, and may pay less.
+pub spec fn is_outclassed(move: Bounds, other: Bounds) -> Bool {
+  move.high <= other.low and move.low < other.high
+}
+
 spec fn are_within(rewards: [Reward], bounds: [Bounds]) -> Bool {
   rewards.size == bounds.size and every i in 0..bounds.size { is_within(rewards[i], bounds[i]) }
 }

@@ -1,5 +1,5 @@
 // Which move to play, given what the search has learned about each.
-import ./bounds { Bounds, assured_reward }
+import ./bounds { Bounds, assured_reward, is_outclassed }
 import ./game { Reward }
 
 // What's known about a move, from the side of the player who would make it.
@@ -73,7 +73,6 @@ pub spec fn is_defensible<Move: Owned + Copy + Equal>(
   every other in moves {
     // It's proven to lose only if every move is.
     (chosen.bounds.high > losing_reward or other.bounds.high <= losing_reward)
-      // It could pay more than any other move is sure to, or else it's sure to pay as much.
-      and (chosen.bounds.high > other.bounds.low or chosen.bounds.low >= other.bounds.low)
+      and not is_outclassed(chosen.bounds, other.bounds)
   }
 }

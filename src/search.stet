@@ -1,6 +1,6 @@
 // A game's current position, and the tree that has grown from it.
 import ./best_play { can_end_in }
-import ./bounds { Bounds, is_within, unproven }
+import ./bounds { Bounds, is_outclassed, is_within, unproven }
 import ./game {
   BadAnswer, Game, RandomSource, Reward, after_move, checked_player_count, is_legal_line,
   legal_moves, lists_moves_once,
@@ -137,7 +137,7 @@ pub fn Search.best_move(self) -> G.Move? {
 
   claim if @is_valid() and lists_moves_once(@position) and result is some(move) {
     every other in legal {
-      @bounds_after(move).high >= @bounds_after(other).low
+      not is_outclassed(@bounds_after(move), @bounds_after(other))
         and (@bounds_after(move).high > loss or @bounds_after(other).high <= loss)
     }
   }
