@@ -12,7 +12,8 @@ pub data MoveStats<Move: Owned + Copy + Equal> {
 }
 
 // Returns the position of the move to play. It's the safest move, unless the most visited of those
-// that could pay more has paid more on average.
+// that could pay more has paid more on average. Of two moves that are equally safe, one that could
+// pay more comes first.
 pub fn recommend<Move: Owned + Copy + Equal>(
   moves: [MoveStats<Move>],
   losing_reward: Reward,
@@ -26,6 +27,7 @@ pub fn recommend<Move: Owned + Copy + Equal>(
   if moves.is_empty() { return none }
   assured = assured_reward(moves.map(stats => stats.bounds))
   has_hope = moves.any(stats => stats.bounds.high > losing_reward)
+  has_free_chance = moves.any(stats => stats.bounds.low == assured and stats.bounds.high > assured)
 
   var safest: Size? = none, boldest: Size? = none
   for index, stats in moves {
@@ -40,11 +42,13 @@ pub fn recommend<Move: Owned + Copy + Equal>(
     invariant if safest is none and boldest is none {
       every i in 0..index {
         (has_hope and moves[i].bounds.high <= losing_reward)
-          or (moves[i].bounds.low < assured and moves[i].bounds.high <= assured)
+          or (moves[i].bounds.high <= assured
+            and (has_free_chance or moves[i].bounds.low < assured))
       }
     }
 
     if has_hope and stats.bounds.high <= losing_reward { continue }
+    if has_free_chance and stats.bounds.high <= assured { continue }
     if stats.bounds.low == assured and outranks(stats, moves, safest) { safest = index }
     if stats.bounds.high > assured and outranks(stats, moves, boldest) { boldest = index }
   }
