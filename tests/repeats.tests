@@ -1,0 +1,33 @@
+// A game that breaks its promise to list each move once.
+import random
+import ../mcts { Game, Reward, Search }
+
+// After some forced passes, the only player plays one card. A 0 loses, and any other draws.
+data Hand { cards: List<Int>, passes: Int = 0, played: Int? = none }
+
+Hand is Game {
+  Move = Int
+
+  fn player_count(self) -> Int { 1 }
+  fn player_to_move(self) -> Int { 0 }
+  fn win_decides_all(self) -> Bool { true }
+
+  fn reward(self, _player: Int) -> Reward {
+    if @played == 0 { 0.0 } else { 0.5 }
+  }
+
+  fn add_legal_moves(self, edit moves: List<Int>) {
+    if @passes > 0 { moves.push(0) } else if @played is none { moves.extend(@cards) }
+  }
+
+  fn play(edit self, card: Int) {
+    if @passes > 0 { @passes -= 1 } else { @played = card }
+  }
+}
+
+test "a move that's proven to lose isn't recommended for being listed twice" (seed: u8) {
+  var search = Search.new(Hand { cards: [0, 0, 1] }), rng = random.new(seed)
+  search.run(1, edit rng) catch _ {}  // It may refuse the game, but the rule still has to hold.
+  best = search.best_move() else panic("the game isn't over")
+  expect search.root.child(best)?.bounds(0).high != 0.0
+}
