@@ -112,9 +112,3 @@ pub spec fn is_legal_line<G: Game>(position: G, line: [G.Move]) -> Bool {
     and after_line(position, earlier) is some(reached)
     and legal_moves(reached).has(last)
 }
-
-// Whether the game keeps its promise to add each of a position's moves once.
-pub spec fn lists_moves_once(position: any Game) -> Bool {
-  moves = legal_moves(position)
-  every move in moves { moves.count_of(move) == 1 }
-}

@@ -5,7 +5,7 @@ import ./best_play { are_sound, can_end_in, is_no_better, unfold_best_play }
 import ./bounds { Bounds, allows, bounds_of_bystander, bounds_of_mover, unproven }
 import ./game {
   BadAnswer, Game, RandomSource, Reward, after_line, after_move, checked_player_to_move,
-  is_legal_line, legal_moves, lists_moves_once, pick_index,
+  is_legal_line, legal_moves, pick_index,
 }
 import ./playout { Playout }
 import ./recommend { MoveStats }
@@ -29,6 +29,10 @@ pub type Node<Move: Owned + Copy + Equal> {
 }
   claim @visits == @stopped + @children.sum(child => child.visits)
   claim @stopped >= 0 and @children.size <= @moves.size
+  // A move that has been tried is only there once, so all that's known about it is in its child.
+  claim every tried in 0..@children.size {
+    every later in tried + 1..@moves.size { @moves[later] != @moves[tried] }
+  }
 
 // A player's mean reward from the playouts that reached this position, if any have.
 pub fn Node.mean_reward(self, player: Int) -> F64? { (try @totals.get(player)) / F64(@visits) }

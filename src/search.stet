@@ -3,7 +3,7 @@ import ./best_play { can_end_in }
 import ./bounds { Bounds, is_outclassed, is_within, unproven }
 import ./game {
   BadAnswer, Game, RandomSource, Reward, after_move, checked_player_count, is_legal_line,
-  legal_moves, lists_moves_once,
+  legal_moves,
 }
 import ./node { Node, line_goes_on, listed_moves_are_found }
 import ./playout { Playout }
@@ -106,7 +106,7 @@ pub fn Search.moves(self) -> List<MoveStats<G.Move>> {
     is_permutation(result.map(stats => stats.move), legal_moves(@position))
   }
 
-  claim if @is_valid() and lists_moves_once(@position) {
+  claim if @is_valid() {
     every stats in result { @root.has_stats_for(@position.player_to_move(), stats) }
   } by {
     listed_moves_are_found(@root, result, @position)
@@ -135,7 +135,7 @@ pub fn Search.best_move(self) -> G.Move? {
     if result is some(move) { legal.has(move) } else { legal.is_empty() }
   }
 
-  claim if @is_valid() and lists_moves_once(@position) and result is some(move) {
+  claim if @is_valid() and result is some(move) {
     every other in legal {
       not is_outclassed(@bounds_after(move), @bounds_after(other))
         and (@bounds_after(move).high > loss or @bounds_after(other).high <= loss)
@@ -143,7 +143,7 @@ pub fn Search.best_move(self) -> G.Move? {
   }
 
   // A proven win is never passed up for a move that only might win.
-  claim if @is_valid() and lists_moves_once(@position) and result is some(move) {
+  claim if @is_valid() and result is some(move) {
     every other in legal {
       if @bounds_after(other).low == 1.0 { @bounds_after(move).low == 1.0 }
     }
