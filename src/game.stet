@@ -40,7 +40,12 @@ pub random.Rng is RandomSource {
 }
 
 // An answer from the user's Game or RandomSource that can't be right.
-pub type BadAnswer = player_count(Int) | player_to_move(Int) | random_number(Int) | wins_differ(Int)
+pub type BadAnswer =
+  | player_count(Int)
+  | player_to_move(Int)
+  | random_number(Int)
+  | wins_differ(Int)
+  | repeated_move
 
 BadAnswer is Shown {
   fn text(self) -> Text {
@@ -51,6 +56,7 @@ BadAnswer is Shown {
       :random_number(number) => "the random number {number} is outside the range that was asked for"
       :wins_differ(player) =>
         "the game says that a win decides all, but two of player {player}'s wins pay differently"
+      :repeated_move => "the game lists one of a position's moves more than once"
     }
   }
 }

@@ -239,6 +239,9 @@ fn Node.pass_playout_down(
   var is_news = false
   if index == @children.size {
     @moves.swap(index, index + pick_index(edit source, @moves.size - index))
+
+    // Otherwise a move could be proven to lose, and its twin be recommended.
+    if @moves[index + 1..].has(@moves[index]) { fail :repeated_move }
     playout.position.play(@moves[index])
     var child = Node<Move> {}
     is_news = child.visit(edit playout, edit source, exploration)

@@ -1,6 +1,6 @@
 // A game that breaks its promise to list each move once.
 import random
-import ../mcts { Game, Reward, Search }
+import ../mcts { BadAnswer, Game, Reward, Search }
 
 // After some forced passes, the only player plays one card. A 0 loses, and any other draws.
 data Hand { cards: List<Int>, passes: Int = 0, played: Int? = none }
@@ -30,4 +30,24 @@ test "a move that's proven to lose isn't recommended for being listed twice" (se
   search.run(1, edit rng) catch _ {}  // It may refuse the game, but the rule still has to hold.
   best = search.best_move() else panic("the game isn't over")
   expect search.root.child(best)?.bounds(0).high != 0.0
+}
+
+type Card = Int where 0 <= it <= 9
+
+test "a game is refused just when it repeats a move, and that move is never tried" (
+  dealt: List<Card>,
+  seed: u8,
+) {
+  cards = dealt.first_items(6).map(card => Int(card))
+  passes = each(0..3)
+  var search = Search.new(Hand { cards, passes }), rng = random.new(seed)
+  repeated = cards.filter(card => cards.count(other => other == card) > 1)
+  if repeated.is_empty() {
+    expect search.run(20, edit rng) succeeds
+  } else {
+    expect search.run(20, edit rng) fails BadAnswer.repeated_move
+  }
+
+  for _ in 0..passes { search.advance(0) }
+  expect repeated.all(card => search.root.child(card) is none)
 }
