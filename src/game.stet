@@ -118,3 +118,8 @@ pub spec fn is_legal_line<G: Game>(position: G, line: [G.Move]) -> Bool {
     and after_line(position, earlier) is some(reached)
     and legal_moves(reached).has(last)
 }
+
+// Whether the game goes on, and gives the turn to a player that it doesn't have.
+pub spec fn has_bad_turn(position: any Game, player_count: Int) -> Bool {
+  not legal_moves(position).is_empty() and not 0 <= position.player_to_move() < player_count
+}

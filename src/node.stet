@@ -5,7 +5,7 @@ import ./best_play { are_sound, can_end_in, is_no_better, unfold_best_play }
 import ./bounds { Bounds, allows, bounds_of_bystander, bounds_of_mover, unproven }
 import ./game {
   BadAnswer, Game, RandomSource, Reward, after_line, after_move, checked_player_to_move,
-  is_legal_line, legal_moves, pick_index,
+  has_bad_turn, is_legal_line, legal_moves, pick_index,
 }
 import ./playout { Playout }
 import ./recommend { MoveStats }
@@ -82,6 +82,7 @@ internal fn Node.for_position(position: any Game of Move, player_count: Size) ->
     result.stands_for(position) and result.has_moves_of(position) and result.visits == 0
   }
 
+  claim fails == has_bad_turn(position, player_count)
   claim if succeeds { result.is_for_players(player_count) }
   claim every win_decides_all: Bool {
     if succeeds { result.is_sound(position, win_decides_all) }
@@ -99,6 +100,7 @@ internal fn Node.for_position(position: any Game of Move, player_count: Size) ->
 // Asks the game for this node's moves, unless they're known already.
 fn Node.open(edit self, position: any Game of Move, player_count: Size) fails BadAnswer {
   claim @keeps_all_of(old self)
+  claim fails == ((old @moves).is_empty() and has_bad_turn(position, player_count))
   claim if fails { identical(self, old self) }
   claim if succeeds and (old self).stands_for(position) {
     @stands_for(position) and @has_moves_of(position)
@@ -129,6 +131,7 @@ internal fn Node.descend(edit self, move: Move, next: any Game of Move, player_c
     if (old self).child(move) is some(child) { @keeps_all_of(child) } else { @visits == 0 }
   }
 
+  claim if fails { has_bad_turn(next, player_count) }
   claim if (old self).is_for_players(player_count) { @is_for_players(player_count) }
   claim every win_decides_all: Bool {
     if succeeds and ((old self).child(move)?.is_sound(next, win_decides_all) else true) {

@@ -2,8 +2,8 @@
 import ./best_play { can_end_in }
 import ./bounds { Bounds, is_outclassed, is_within, unproven }
 import ./game {
-  BadAnswer, Game, RandomSource, Reward, after_move, checked_player_count, is_legal_line,
-  legal_moves,
+  BadAnswer, Game, RandomSource, Reward, after_move, checked_player_count, has_bad_turn,
+  is_legal_line, legal_moves,
 }
 import ./node { Node, line_goes_on, listed_moves_are_found }
 import ./playout { Playout }
@@ -44,8 +44,11 @@ IllegalMove is Shown {
 
 // Starts a search from a position, with an empty tree.
 pub fn Search.new(take position: G, options: Options = Options {}) -> Search<G> fails BadAnswer {
+  spec count = (old position).player_count()
+
+  claim fails == (count < 1 or Size.of(count) is none or has_bad_turn(position, count))
   claim if succeeds { result.is_valid() }
-  claim if succeeds { result.player_count == position.player_count() }
+  claim if succeeds { result.player_count == count }
   claim if succeeds { result.playout.win_decides_all == position.win_decides_all() }
   claim if succeeds {
     identical(result.position, position) and identical(result.options, options)
@@ -85,6 +88,10 @@ pub fn Search.advance(edit self, move: G.Move) fails IllegalMove | BadAnswer {
   claim (fails IllegalMove) == not (old @root).has_move(move)
   claim if (old self).is_valid() {
     (fails IllegalMove) == not legal_moves(old @position).has(move)
+  }
+
+  claim if fails BadAnswer(_) {
+    after_move(old @position, move) is some(next) and has_bad_turn(next, @player_count)
   }
 
   claim if fails { identical(self, old self) }
