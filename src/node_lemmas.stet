@@ -4,21 +4,6 @@
 // not for the sample type that stands for any game.
 part of node
 
-// Looking a move up finds the node that its statistics came from.
-pub proof fn listed_moves_are_found<G: Game>(
-  node: Node<G.Move>,
-  list: [MoveStats<G.Move>],
-  position: G,
-) {
-  require node.is_listed_by(list), node.has_moves_of(position)
-  claim every stats in list { node.has_stats_for(position.player_to_move(), stats) }
-  claim every move in legal_moves(position) {
-    any stats in list { identical(stats.move, move) }
-  }
-
-  prove every index, move in node.moves { identical(node.child(move), node.children.get(index)) }
-}
-
 // A legal line that leads to a node can go on by any of its moves.
 pub proof fn line_goes_on<G: Game>(node: Node<G.Move>, start: G, line: List<G.Move>, move: G.Move) {
   claim if node.ends_line(start, line) and node.has_move(move) {

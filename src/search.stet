@@ -5,7 +5,7 @@ import ./game {
   BadAnswer, Game, RandomSource, Reward, after_move, checked_player_count, has_bad_turn,
   is_legal_line, legal_moves,
 }
-import ./node { Node, line_goes_on, listed_moves_are_found }
+import ./node { Node, line_goes_on }
 import ./playout { Playout }
 import ./recommend { MoveStats, is_defensible, recommend }
 
@@ -115,8 +115,6 @@ pub fn Search.moves(self) -> List<MoveStats<G.Move>> {
 
   claim if @is_valid() {
     every stats in result { @root.has_stats_for(@position.player_to_move(), stats) }
-  } by {
-    listed_moves_are_found(@root, result, @position)
   }
 
   @root.move_stats()
