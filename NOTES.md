@@ -3,7 +3,10 @@
 ## Open questions about the spec
 - **What does "lose" mean when rewards aren't just won or lost?** Here a reward runs from 0 to 1, and a loss is 0. A game that pays by score can count more as a loss, with the option `losing_reward`.
 - **What is certain when a player doesn't care which move it makes?** With three players, one who has lost may pick the winner. Here an outcome is certain only if it holds whichever way such ties are broken.
-- **Are dice and hidden cards in scope?** We took the user's random numbers to be for the playouts. So a move has one effect, and everybody sees the whole position.
+- **Are dice and hidden cards in scope?** We took the user's random numbers to be for the playouts. So a move has one effect, and everybody sees the whole position. A game that rolls dice in `play` isn't refused, and one lucky roll is marked as a certain win. Supporting dice would take chance nodes.
+- **Must every certain outcome be marked?** Here each player has bounds of its own, which lose track of which rewards go together. So a fully searched game with ties may stay unsolved though best play has one outcome, and `run` spends all its playouts on it. The alternative is to keep each node's set of outcomes, at a cost in memory.
+- **Should a playout have a limit on its length?** Here it has none, so a game that can't end hangs `run`. The alternative is an option, with a failure when it's reached.
+- **Should a low ceiling count against the most visited move?** Here visits decide among unsolved moves, even if the leader is proven to pay less than another's mean. The alternative is to pass it over, as a solved move would be.
 
 ## Rules that must always hold
 1. A node's visits equal its children's visits plus the playouts that stopped there.
