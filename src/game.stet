@@ -4,15 +4,27 @@ import random
 // What a player gets when the game is over. A win is 1, and the worst result is 0.
 pub type Reward = F64 where 0.0 <= it <= 1.0
 
-// A position in a game, which has no chance and nothing hidden. Every line of play has to end.
+// The most that the weights of one position's outcomes may add up to.
+pub const max_total_weight = 1_000_000_000
+
+// A position in a game, which has nothing hidden. Random play has to end, sooner or later.
 pub trait Game: Owned + Copy {
   type Move: Owned + Copy + Equal
 
   // How many players there are, which is asked once. They're numbered from 0.
   player_count(self) -> Int
 
-  // Whose turn it is. Turns may go in any order. This isn't asked once the game is over.
+  // Whose turn it is. Turns may go in any order. This isn't asked at chance's turn, or once the
+  // game is over.
   player_to_move(self) -> Int
+
+  // Whether it's chance's turn, and no player's. The legal moves are then the outcomes that may be
+  // drawn. This isn't asked once the game is over.
+  is_chance_turn(self) -> Bool { false }
+
+  // An outcome's probability is its weight over the total of the position's weights. Each has to be
+  // at least 1, and the total at most 1,000,000,000. This is only asked at chance's turn.
+  outcome_weight(self, _outcome: Self.Move) -> Int { 1 }
 
   // Adds each legal move, once, to an empty list. Adding none says that the game is over.
   add_legal_moves(self, edit moves: List<Self.Move>)
@@ -46,6 +58,8 @@ pub type BadAnswer =
   | random_number(Int)
   | wins_differ(Int)
   | repeated_move
+  | outcome_weight(Int)
+  | total_weight
 
 BadAnswer is Shown {
   fn text(self) -> Text {
@@ -57,6 +71,8 @@ BadAnswer is Shown {
       :wins_differ(player) =>
         "the game says that a win decides all, but two of player {player}'s wins pay differently"
       :repeated_move => "the game lists one of a position's moves more than once"
+      :outcome_weight(weight) => "an outcome can't have a weight of {weight}, which is below 1"
+      :total_weight => "a position's weights total more than {max_total_weight.with_commas()}"
     }
   }
 }

@@ -1,5 +1,6 @@
 // Plays trial games to their end.
 import ./bounds { Bounds }
+import ./chance { Weight, draw, weigh }
 import ./game { BadAnswer, Game, RandomSource, Reward, legal_moves, pick_index }
 
 // The trial game that's under way. One of these serves all of a search's trials.
@@ -8,6 +9,7 @@ pub type Playout<G: Game> {
   // What each player got from the trial, once it has finished.
   pub readonly rewards: List<Reward>,
   moves: List<G.Move>,
+  weights: List<Weight>,
   pub readonly win_decides_all: Bool,
   // If a win decides all, this has the rewards from the first win that was seen for each player.
   first_wins: List<List<Reward>?>,
@@ -22,6 +24,7 @@ pub fn Playout.new(take position: G, player_count: Size) -> Playout<G> {
     position,
     rewards: List.filled(player_count, Reward(0.0)),
     moves: [],
+    weights: [],
     first_wins: List.filled(player_count, none),
   }
 }
@@ -43,7 +46,14 @@ pub fn Playout.finish(edit self, edit source: any RandomSource) -> Int fails Bad
     @moves.clear()
     @position.add_legal_moves(edit @moves)
     if @moves.is_empty() { break }
-    @position.play(@moves[pick_index(edit source, @moves.size)])
+    index = if @position.is_chance_turn() {
+      weigh(@position, @moves, edit @weights)
+      draw(edit source, @weights)
+    } else {
+      pick_index(edit source, @moves.size)
+    }
+
+    @position.play(@moves[index])
     played += 1
   }
 

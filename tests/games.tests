@@ -37,3 +37,13 @@ pub data Stuck { number: Int }
 pub Stuck is RandomSource {
   fn number_below(edit self, _count: Size) -> Int { @number }
 }
+
+// Always gives the same number, and notes how many it was asked to choose among.
+pub data Noting { number: Int, counts: List<Int> = [] }
+
+pub Noting is RandomSource {
+  fn number_below(edit self, count: Size) -> Int {
+    @counts.push(count)
+    @number
+  }
+}

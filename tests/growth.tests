@@ -1,7 +1,7 @@
 // How playouts are counted, and where they go.
 import random
 import ../mcts { BadAnswer, Game, Node, Options, RandomSource, Reward, Search }
-import ./games { Nim, Stuck }
+import ./games { Nim, Noting, Stuck }
 import ./model { Script, delayed }
 
 // Checks the counts of a Nim tree's nodes, from the top down.
@@ -31,16 +31,6 @@ test "every move is tried before any is tried twice" (seed: u8) {
   var search = Search.new(Nim { stones: 40 }), rng = random.new(seed)
   search.run(3, edit rng)
   expect [1, 2, 3].all(move => search.root.child(move)?.visits == 1)
-}
-
-// Always gives the same number, and notes how many it was asked to choose among.
-data Noting { number: Int, counts: List<Int> = [] }
-
-Noting is RandomSource {
-  fn number_below(edit self, count: Size) -> Int {
-    @counts.push(count)
-    @number
-  }
 }
 
 // Move n ends the game and pays n / 8.

@@ -1,0 +1,39 @@
+// How likely chance's outcomes are, and how one is drawn.
+import ./game { BadAnswer, Game, RandomSource, max_total_weight, pick_index }
+
+// An outcome's probability is its weight over the total of its position's weights.
+pub type Weight = Int where 1 <= it <= max_total_weight
+
+// Replaces a list's contents with the weights of a position's outcomes.
+pub fn weigh<G: Game>(position: G, outcomes: [G.Move], edit weights: List<Weight>) fails BadAnswer {
+  weights.clear()
+  var total = 0
+  for outcome in outcomes {
+    weight = position.outcome_weight(outcome)
+    if weight < 1 { fail :outcome_weight(weight) }
+    if weight > max_total_weight - total { fail :total_weight }
+    total += weight
+    weights.push(weight)
+  }
+}
+
+// Draws an outcome, and returns its position in the list. Every draw is made here, and knows
+// nothing but the weights.
+pub fn draw(edit source: any RandomSource, weights: [Weight]) -> Size fails BadAnswer {
+  require not weights.is_empty()
+
+  if weights.size == 1 { return 0 }
+  outcome_for(pick_index(edit source, weights.sum()), weights)
+}
+
+// The outcomes share out the numbers below their total weight, in order, and each gets as many as
+// its weight.
+fn outcome_for(number: Size, weights: [Weight]) -> Size {
+  var end = 0
+  for index, weight in weights {
+    end += weight
+    if number < end { return index }
+  }
+
+  panic("the number is below the total weight")
+}

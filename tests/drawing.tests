@@ -1,0 +1,75 @@
+// How chance's outcomes are drawn, and which weights are refused.
+import random
+import ../mcts { BadAnswer, Reward, Search }
+import ./games { Noting, Stuck }
+import ./model { Script, delayed }
+
+type SmallWeight = Int where 1 <= it <= 5
+
+// Outcome n ends the game and pays n / 8.
+fn lottery(weights: [Int]) -> Script {
+  :draw(List.filled_by(weights.size, n => (weights[n], :ending([Reward(F64(n) / 8.0)]))))
+}
+
+// From two to six weights.
+fn several(first: (SmallWeight, SmallWeight), more: [SmallWeight]) -> List<Int> {
+  ([first.0, first.1].list() + more.first_items(4)).map(weight => Int(weight))
+}
+
+// Each outcome, as many times as its weight.
+fn shares(weights: [Int]) -> List<Int> {
+  List
+    .filled_by(weights.size, outcome => List.filled(weights[outcome], outcome))
+    .flat_map(all => all)
+}
+
+test "in a trial game, each outcome gets as many random numbers as its weight" (
+  first: (SmallWeight, SmallWeight),
+  more: List<SmallWeight>,
+) {
+  weights = several(first, more)
+  for number, outcome in shares(weights) {
+    var search = Search.new(delayed(3, lottery(weights))), source = Noting { number }
+    search.run(1, edit source)
+    expect source.counts == [weights.sum()]
+    expect search.root.mean_reward(0) == F64(outcome) / 8.0
+  }
+}
+
+test "a lone outcome takes no random number" {
+  var search = Search.new(delayed(3, lottery([7]))), source = Noting { number: 0 }
+  search.run(1, edit source)
+  expect source.counts.is_empty()
+}
+
+test "a draw's random number has to be below the total weight" {
+  number = each(-1, 5)
+  var search = Search.new(delayed(3, lottery([2, 3]))), source = Stuck { number }
+  expect search.run(1, edit source) fails BadAnswer.random_number(number)
+}
+
+const bad_weights: List<(List<Int>, BadAnswer)> = [
+  ([1, 0], :outcome_weight(0)),
+  ([2, -1], :outcome_weight(-1)),
+  ([0], :outcome_weight(0)),
+  ([1, Int.min_value()], :outcome_weight(Int.min_value())),
+  ([1_000_000_000, 1], :total_weight),
+  ([1_000_000_001], :total_weight),
+  ([Int.max_value(), Int.max_value()], :total_weight),
+  ([1, Int.max_value()], :total_weight),
+]
+
+test "bad weights are refused in a trial game, which isn't counted" {
+  (weights, refusal) = bad_weights[each(0..bad_weights.size)]
+  var search = Search.new(delayed(10, lottery(weights))), rng = random.new(1)
+  before = search.root
+  expect search.run(1, edit rng) fails refusal
+  expect search.root == before and search.root.visits == 0
+}
+
+test "weights may total just 1,000,000,000" {
+  (number, reward) = each((999_999_998, 0.0), (999_999_999, 0.125))
+  var search = Search.new(delayed(10, lottery([999_999_999, 1]))), source = Stuck { number }
+  search.run(1, edit source)
+  expect search.root.mean_reward(0) == reward
+}
