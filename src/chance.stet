@@ -1,5 +1,5 @@
-// How likely chance's outcomes are, and how one is drawn.
-import ./game { BadAnswer, Game, RandomSource, max_total_weight, pick_index }
+// How likely chance's outcomes are, how one is drawn, and what they pay on average.
+import ./game { BadAnswer, Game, RandomSource, Reward, max_total_weight, pick_index }
 
 // An outcome's probability is its weight over the total of its position's weights.
 pub type Weight = Int where 1 <= it <= max_total_weight
@@ -36,4 +36,24 @@ fn outcome_for(number: Size, weights: [Weight]) -> Size {
   }
 
   panic("the number is below the total weight")
+}
+
+// The rewards that are next to 0 and to 1.
+const just_above_zero = 5e-324
+const just_below_one = 0.9999999999999999
+
+// The weighted average of some rewards. Equal rewards give just that reward, so that ties stay
+// ties. Unequal ones never give 0 or 1, which would pass for a sure loss or a sure win.
+pub fn average(rewards: [Reward], weights: [Weight]) -> Reward {
+  require not rewards.is_empty(), weights.size == rewards.size
+
+  var sum = 0.0, least = rewards[0], most = rewards[0]
+  for index, reward in rewards {
+    sum += F64(weights[index]) * reward
+    if reward < least { least = reward }
+    if reward > most { most = reward }
+  }
+
+  if least == most { return least }
+  (sum / F64(weights.sum())).clamp(max(least, just_above_zero), min(most, just_below_one))
 }
