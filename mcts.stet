@@ -17,5 +17,6 @@ pub type Search<G: Game> = search.Search<G>
 pub type Options = search.Options
 pub type IllegalMove = search.IllegalMove
 pub type Node<Move: Owned + Copy + Equal> = node.Node<Move>
+pub type Turn = node.Turn
 pub type MoveStats<Move: Owned + Copy + Equal> = recommend.MoveStats<Move>
 pub type Bounds = bounds.Bounds

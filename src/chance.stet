@@ -1,8 +1,45 @@
 // How likely chance's outcomes are, how one is drawn, and what they pay on average.
+import ./bounds { Bounds, unproven }
 import ./game { BadAnswer, Game, RandomSource, Reward, max_total_weight, pick_index }
 
 // An outcome's probability is its weight over the total of its position's weights.
 pub type Weight = Int where 1 <= it <= max_total_weight
+
+// What a node keeps about chance's turn. The node reorders its moves as it tries them, but this
+// keeps the game's order, so that no draw or average depends on what was drawn before.
+pub type Odds {
+  pub readonly weights: List<Weight>,
+  // Where each of the node's moves is in the game's list.
+  pub readonly places: List<Size>,
+}
+
+pub fn Odds.new<G: Game>(position: G, outcomes: [G.Move]) -> Odds fails BadAnswer {
+  var weights = List<Weight>()
+  weigh(position, outcomes, edit weights)
+  Odds { weights, places: List.filled_by(outcomes.size, place => place) }
+}
+
+// Follows a swap of two of the node's moves.
+pub fn Odds.swap(edit self, a: Size, b: Size) { @places.swap(a, b) }
+
+// Draws an outcome, and returns its position among the node's moves.
+pub fn Odds.draw_move(self, edit source: any RandomSource) -> Size fails BadAnswer {
+  @move_at(draw(edit source, @weights))
+}
+
+fn Odds.move_at(self, place: Size) -> Size {
+  @places.find(place) else panic("each outcome is one of the node's moves")
+}
+
+// A player's bounds at chance's turn, given its bounds after each of the node's moves.
+pub fn Odds.average_bounds(self, moves: [Bounds]) -> Bounds {
+  var listed = List.filled(@weights.size, unproven)
+  for index, bounds in moves { listed[@places[index]] = bounds }
+  Bounds {
+    low: average(listed.map(bounds => bounds.low), @weights),
+    high: average(listed.map(bounds => bounds.high), @weights),
+  }
+}
 
 // Replaces a list's contents with the weights of a position's outcomes.
 pub fn weigh<G: Game>(position: G, outcomes: [G.Move], edit weights: List<Weight>) fails BadAnswer {

@@ -3,12 +3,16 @@ part node_claims, node_lemmas
 
 import ./best_play { are_sound, can_end_in, is_no_better, unfold_best_play }
 import ./bounds { Bounds, allows, bounds_of_bystander, bounds_of_mover, unproven }
+import ./chance { Odds }
 import ./game {
   BadAnswer, Game, RandomSource, Reward, after_line, after_move, checked_player_to_move,
   has_bad_turn, is_legal_line, legal_moves, pick_index,
 }
 import ./playout { Playout }
 import ./recommend { MoveStats }
+
+// Who moves next in a position.
+pub type Turn = player(Size) | chance | game_over
 
 // A position that the search has reached, with what it has learned there.
 pub type Node<Move: Owned + Copy + Equal> {
@@ -24,6 +28,8 @@ pub type Node<Move: Owned + Copy + Equal> {
   // for until the second visit.
   moves: List<Move> = [],
   player: Size = 0,
+  // At chance's turn this takes the place of `player`. The box keeps the players' nodes small.
+  odds: Box<Odds>? = none,
   // The moves that have been tried come first, and `children[i]` is where `moves[i]` leads.
   children: List<Node<Move>> = [],
 }
@@ -43,6 +49,13 @@ pub fn Node.bounds(self, player: Int) -> Bounds { @proven.get(player) else unpro
 // Whether every player's reward is certain, which leaves nothing to search for.
 pub fn Node.is_solved(self) -> Bool {
   not @proven.is_empty() and @proven.all(bounds => bounds.is_certain())
+}
+
+// Whose turn it is, or none if this node's moves aren't known yet. The root's always are.
+pub fn Node.turn(self) -> Turn? {
+  if @odds is not none { return :chance }
+  if not @moves.is_empty() { return :player(@player) }
+  if @proven.is_empty() { none } else { :game_over }
 }
 
 // Where a move leads, if it has been tried.
@@ -114,7 +127,12 @@ fn Node.open(edit self, position: any Game of Move, player_count: Size) fails Ba
   var moves = List<Move>()
   position.add_legal_moves(edit moves)
   if moves.is_empty() { return }
-  @player = checked_player_to_move(position, player_count)
+  if position.is_chance_turn() {
+    @odds = Box.of(Odds.new(position, moves))
+  } else {
+    @player = checked_player_to_move(position, player_count)
+  }
+
   @moves = moves
 }
 
@@ -213,7 +231,7 @@ fn Node.stop_playout(
   is_ending
 }
 
-// A visit that goes on to a child, which is a new one if any move is untried.
+// A visit that goes on to a child. Chance draws it, and a player tries each move once first.
 fn Node.pass_playout_down(
   edit self,
   edit playout: Playout<any Game of Move>,
@@ -233,15 +251,19 @@ fn Node.pass_playout_down(
     @is_sound(position, win_decides_all)
   }
 
-  index = if @children.size < @moves.size {
-    @children.size
+  var index = if @odds is some(odds) {
+    odds.draw_move(edit source)
+  } else if @children.size < @moves.size {
+    @children.size + pick_index(edit source, @moves.size - @children.size)
   } else {
     @most_urgent_child(exploration)
   }
 
   var is_news = false
-  if index == @children.size {
-    @moves.swap(index, index + pick_index(edit source, @moves.size - index))
+  if index >= @children.size {
+    @moves.swap(@children.size, index)
+    if edit @odds is some(odds) { odds.swap(@children.size, index) }
+    index = @children.size
 
     // Otherwise a move could be proven to lose, and its twin be recommended.
     if @moves[index + 1..].has(@moves[index]) { fail :repeated_move }
@@ -283,6 +305,13 @@ fn Node.bounds_from_children(self, player_count: Size, win_decides_all: Bool) ->
     if @could_settle_for(outcome, win_decides_all) { allows(result, outcome) }
   }
 
+  if @odds is some(odds) {
+    return List.filled_by(
+      player_count,
+      player => odds.average_bounds(@bounds_after_each_move(player)),
+    )
+  }
+
   // Another move could only match a win, and it would then pay everybody the same.
   if win_decides_all
       and @children.first_where(child => child.bounds(@player).low == 1.0) is some(win) {
@@ -311,9 +340,9 @@ fn Node.most_urgent_child(self, exploration: F64) -> Size {
   }) else panic("a node whose moves have all been tried has a child")
 }
 
-// A solved child that pays the mover all that it can be sure of here.
+// A solved child that pays the mover all that it can be sure of here. Chance has no favorite.
 fn Node.best_solved_child(self) -> read Node<Move>? {
-  if @proven.is_empty() { return none }
+  if @proven.is_empty() or @odds is not none { return none }
   assured = @proven[@player].low
   @children.first_where(child => child.is_solved() and child.bounds(@player).low == assured)
 }

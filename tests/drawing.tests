@@ -36,15 +36,38 @@ test "in a trial game, each outcome gets as many random numbers as its weight" (
   }
 }
 
+test "in the tree, a random number draws the same outcome, whether it's untried, solved or neither" (
+  first: (SmallWeight, SmallWeight),
+  more: List<SmallWeight>,
+  seed: u8,
+) {
+  weights = several(first, more)
+  outcomes = List.filled_by(weights.size, n => {
+    (weights[n], delayed(if n % 2 == 0 { 0 } else { 30 }, :ending([Reward(F64(n) / 8.0)])))
+  })
+
+  var search = Search.new(Script.draw(outcomes)), rng = random.new(seed)
+  for _ in 0..12 {
+    for number, outcome in shares(weights) {
+      var next = copy search, source = Noting { number }
+      next.run(1, edit source)
+      expect source.counts == [weights.sum()]
+      expect next.root.child(outcome)?.visits == (search.root.child(outcome)?.visits else 0) + 1
+    }
+
+    search.run(1, edit rng)
+  }
+}
+
 test "a lone outcome takes no random number" {
-  var search = Search.new(delayed(3, lottery([7]))), source = Noting { number: 0 }
+  var search = Search.new(delayed(each(0, 3), lottery([7]))), source = Noting { number: 0 }
   search.run(1, edit source)
   expect source.counts.is_empty()
 }
 
 test "a draw's random number has to be below the total weight" {
   number = each(-1, 5)
-  var search = Search.new(delayed(3, lottery([2, 3]))), source = Stuck { number }
+  var search = Search.new(delayed(each(0, 3), lottery([2, 3]))), source = Stuck { number }
   expect search.run(1, edit source) fails BadAnswer.random_number(number)
 }
 
@@ -67,9 +90,20 @@ test "bad weights are refused in a trial game, which isn't counted" {
   expect search.root == before and search.root.visits == 0
 }
 
+test "bad weights are refused at the start, and by an advance, which changes nothing" {
+  (weights, refusal) = bad_weights[each(0..bad_weights.size)]
+  expect Search.new(lottery(weights)) fails refusal
+
+  var search = Search.new(delayed(1, lottery(weights)))
+  before = search
+  expect search.advance(0) fails BadAnswer(answer) and answer == refusal
+  expect search.root == before.root and search.position == before.position
+}
+
 test "weights may total just 1,000,000,000" {
   (number, reward) = each((999_999_998, 0.0), (999_999_999, 0.125))
-  var search = Search.new(delayed(10, lottery([999_999_999, 1]))), source = Stuck { number }
+  var search = Search.new(delayed(each(0, 10), lottery([999_999_999, 1])))
+  var source = Stuck { number }
   search.run(1, edit source)
   expect search.root.mean_reward(0) == reward
 }

@@ -2,14 +2,16 @@
 import random
 import ../mcts { BadAnswer, Game, Reward, Search }
 
-// After some forced passes, the only player plays one card. A 0 loses, and any other draws.
-data Hand { cards: List<Int>, passes: Int = 0, played: Int? = none }
+// After some forced passes, the only player plays one card. A 0 loses, and any other draws. The
+// card may be drawn by chance instead.
+data Hand { cards: List<Int>, passes: Int = 0, is_drawn: Bool = false, played: Int? = none }
 
 Hand is Game {
   Move = Int
 
   fn player_count(self) -> Int { 1 }
   fn player_to_move(self) -> Int { 0 }
+  fn is_chance_turn(self) -> Bool { @is_drawn and @passes == 0 }
   fn win_decides_all(self) -> Bool { true }
 
   fn reward(self, _player: Int) -> Reward {
@@ -50,4 +52,13 @@ test "a game is refused just when it repeats a move, and that move is never trie
 
   for _ in 0..passes { search.advance(0) }
   expect repeated.all(card => search.root.child(card) is none)
+}
+
+test "an outcome that's listed twice is refused in the same way" (seed: u8) {
+  passes = each(0..3)
+  var search = Search.new(Hand { cards: [1, 0, 2, 0], passes, is_drawn: true })
+  var rng = random.new(seed)
+  expect search.run(200, edit rng) fails BadAnswer.repeated_move
+  for _ in 0..passes { search.advance(0) }
+  expect search.root.child(0) is none
 }

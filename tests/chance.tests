@@ -1,0 +1,192 @@
+// Small games of chance, whose answers are known.
+import random
+import ../mcts { Bounds, Game, IllegalMove, Node, RandomSource, Reward, Search, Turn }
+import ./games { Stuck }
+import ./model { Script, delayed }
+
+fn expect_bounds(node: Node<Int>, player: Int, low: F64, high: F64) {
+  bounds = node.bounds(player)
+  expect (bounds.low - low).abs() <= 1e-12 and (bounds.high - high).abs() <= 1e-12
+}
+
+fn die(faces: [Reward]) -> Script { :draw(faces.map(reward => (1, Script.ending([reward])))) }
+
+test "a die is weighed against a sure reward" (seed: u8) {
+  (sure, value, best) = each((Reward(0.6), 0.6, 0), (Reward(0.3), 1.0 / 3.0, 1))
+  game = Script.turn(0, [:ending([sure]), die([0.0, 0.0, 0.0, 0.0, 1.0, 1.0])])
+  var search = Search.new(game), rng = random.new(seed)
+  search.run(1000, edit rng)
+  expect search.root.is_solved() and search.best_move() == best
+  expect_bounds(search.root, 0, value, value)
+}
+
+// One throw of two dice. Player 0 wins on 7 or 11, and player 1 otherwise.
+data Throw { total: Int? = none }
+
+Throw is Game {
+  Move = Int
+
+  fn player_count(self) -> Int { 2 }
+  fn player_to_move(self) -> Int { panic("no player has a turn") }
+  fn is_chance_turn(self) -> Bool { true }
+  fn outcome_weight(self, total: Int) -> Int { 6 - (total - 7).abs() }
+  fn play(edit self, total: Int) { @total = total }
+  fn win_decides_all(self) -> Bool { true }
+
+  fn add_legal_moves(self, edit moves: List<Int>) {
+    if @total is not none { return }
+    for total in 2..=12 { moves.push(total) }
+  }
+
+  fn reward(self, player: Int) -> Reward {
+    if (@total == 7 or @total == 11) == (player == 0) { 1.0 } else { 0.0 }
+  }
+}
+
+test "one throw proves only its own share" {
+  var search = Search.new(Throw {}), seven = Stuck { number: 15 }
+  search.run(1, edit seven)
+  expect search.root.child(7)?.visits == 1
+  expect_bounds(search.root, 0, 1.0 / 6.0, 1.0)
+  expect_bounds(search.root, 1, 0.0, 5.0 / 6.0)
+}
+
+test "a throw is solved once all its outcomes are" (seed: u8) {
+  var search = Search.new(Throw {}), rng = random.new(seed)
+  search.run(2000, edit rng)
+  expect search.root.is_solved()
+  expect_bounds(search.root, 0, 2.0 / 9.0, 2.0 / 9.0)
+  expect_bounds(search.root, 1, 7.0 / 9.0, 7.0 / 9.0)
+}
+
+fn almost_sure_win(otherwise: Script) -> Script {
+  :draw([(1, otherwise), (999_999_999, :ending([1.0]))])
+}
+
+test "a thousand wins don't prove a win" {
+  var search = Search.new(almost_sure_win(:ending([0.0]))), rng = random.new(1)
+  search.run(1000, edit rng)
+  expect search.root.visits == 1000 and search.root.mean_reward(0) == 1.0
+  expect_bounds(search.root, 0, 0.999999999, 1.0)
+  expect not search.root.is_solved()
+}
+
+// Gives the numbers in a list, in order.
+data Listed { numbers: List<Int> }
+
+Listed is RandomSource {
+  fn number_below(edit self, _count: Size) -> Int { @numbers.remove(0) }
+}
+
+test "a loss that's too unlikely for a float still keeps the value below 1" {
+  var search = Search.new(almost_sure_win(almost_sure_win(:ending([0.0]))))
+  var source = Listed { numbers: [1, 0, 1, 0, 1, 0, 0] }
+  search.run(3, edit source)
+  expect search.root.bounds(0).low < 1.0 and not search.root.is_solved()
+  search.run(1, edit source)
+  expect search.root.is_solved() and search.root.bounds(0).high < 1.0
+  expect_bounds(search.root, 0, 1.0, 1.0)
+}
+
+test "a die whose faces all pay the same is worth exactly that" (seed: u8) {
+  var search = Search.new(die(List.filled(6, Reward(0.1)))), rng = random.new(seed)
+  search.run(1000, edit rng)
+  expect search.root.bounds(0) == Bounds.exactly(0.1)
+}
+
+test "a solved value is the same to the last digit, whatever was drawn" (seed: u8) {
+  game = die([0.1, 0.7, 0.2, 0.9, 0.3, 0.6])
+  var search = Search.new(game), rng = random.new(seed)
+  var other = Search.new(game), other_rng = random.new(1000)
+  search.run(1000, edit rng)
+  other.run(1000, edit other_rng)
+  expect search.root.is_solved() and search.root.bounds(0) == other.root.bounds(0)
+}
+
+// Outcome 0 has weight 3, and ends the game with nothing. Outcome 1 has weight 1, and pays 0.8
+// after forty choices between two moves.
+data Detour { drawn: Int? = none, choices: Int = 0 }
+
+Detour is Game {
+  Move = Int
+
+  fn player_count(self) -> Int { 1 }
+  fn player_to_move(self) -> Int { 0 }
+  fn is_chance_turn(self) -> Bool { @drawn is none }
+  fn outcome_weight(self, outcome: Int) -> Int { [3, 1][outcome] }
+
+  fn reward(self, _player: Int) -> Reward {
+    if @drawn == 0 { 0.0 } else { 0.8 }
+  }
+
+  fn win_decides_all(self) -> Bool { true }
+
+  fn add_legal_moves(self, edit moves: List<Int>) {
+    if @drawn != 0 and @choices < 40 { moves.extend([0, 1]) }
+  }
+
+  fn play(edit self, move: Int) {
+    if @drawn is none { @drawn = move } else { @choices += 1 }
+  }
+}
+
+fn searched_detour() -> Search<Detour> {
+  var search = Search.new(Detour {}), rng = random.new(1)
+  search.run(10_000, edit rng)
+  search
+}
+
+test "a solved outcome goes on getting its share of the playouts" {
+  root = searched_detour().root
+  expect root.child(0) is some(ending) and ending.is_solved() and 7300 <= ending.visits <= 7700
+  expect root.mean_reward(0) is some(mean) and 0.18 <= mean <= 0.22
+}
+
+test "advancing by an outcome keeps its tree, and one that isn't listed is illegal" {
+  var search = searched_detour()
+  before = search.root
+  expect search.advance(2) fails IllegalMove {}
+  expect search.root == before and search.position == Detour {}
+  search.advance(1)
+  expect before.child(1) == search.root and search.root.visits > 2000
+}
+
+test "a playout counts for what was drawn, though a solved outcome pays more" {
+  game = Script.draw([(1, :ending([0.5])), (1, delayed(9, :ending([0.0]))), (2, :ending([0.75]))])
+  var search = Search.new(game), source = Listed { numbers: [0, 2, 1, 1] }
+
+  // The floor here is then 0.5, which is just what the first outcome pays.
+  search.run(4, edit source)
+  expect search.root.bounds(0).low == 0.5 and search.root.mean_reward(0) == 1.25 / 4.0
+}
+
+fn coin_or_split() -> Script {
+  coin = Script.draw([(1, :ending([1.0, 0.0, 0.0])), (1, :ending([0.0, 0.0, 1.0]))])
+  :turn(0, [:ending([0.5, 0.5, 0.0]), coin])
+}
+
+test "a tie between a coin and a sure reward leaves the other players in doubt" (seed: u8) {
+  var search = Search.new(coin_or_split()), rng = random.new(seed)
+  search.run(1000, edit rng)
+  expect search.root.bounds(0) == Bounds.exactly(0.5) and not search.root.is_solved()
+  expect [1, 2].all(player => search.root.bounds(player) == Bounds { low: 0.0, high: 0.5 })
+
+  search.advance(1)
+  expect search.root.is_solved()
+  expect [0, 1, 2].map(player => F64(search.root.bounds(player).low)) == [0.5, 0.0, 0.5]
+}
+
+test "a node says whose turn it is, once its moves are known" {
+  var search = Search.new(coin_or_split()), source = Listed { numbers: [0, 0, 0] }
+  expect search.root.turn() == Turn.player(0)
+  search.run(2, edit source)
+  expect search.root.child(0)?.turn() == Turn.game_over
+  expect search.root.child(1) is some(coin) and coin.turn() is none
+  search.run(1, edit source)
+  expect search.root.child(1)?.turn() == Turn.chance
+
+  search.advance(1)
+  expect search.root.turn() == Turn.chance
+  search.advance(each(0, 1))
+  expect search.root.turn() == Turn.game_over
+}
