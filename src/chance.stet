@@ -9,6 +9,7 @@ pub type Weight = Int where 1 <= it <= max_total_weight
 // keeps the game's order, so that no draw or average depends on what was drawn before.
 pub type Odds {
   pub readonly weights: List<Weight>,
+  total: Int,
   // Where each of the node's moves is in the game's list.
   pub readonly places: List<Size>,
 }
@@ -16,7 +17,7 @@ pub type Odds {
 pub fn Odds.new<G: Game>(position: G, outcomes: [G.Move]) -> Odds fails BadAnswer {
   var weights = List<Weight>()
   weigh(position, outcomes, edit weights)
-  Odds { weights, places: List.filled_by(outcomes.size, place => place) }
+  Odds { total: weights.sum(), weights, places: List.filled_by(outcomes.size, place => place) }
 }
 
 // Follows a swap of two of the node's moves.
@@ -26,6 +27,14 @@ pub fn Odds.swap(edit self, a: Size, b: Size) { @places.swap(a, b) }
 pub fn Odds.draw_move(self, edit source: any RandomSource) -> Size fails BadAnswer {
   @move_at(draw(edit source, @weights))
 }
+
+// The position among the node's moves of the most probable outcome, and of equals the first listed.
+pub fn Odds.likeliest_move(self) -> Size {
+  @move_at(@weights.find_max_by(weight => weight) else panic("chance has an outcome to draw"))
+}
+
+// The probability of one of the node's moves.
+pub fn Odds.probability(self, index: Size) -> F64 { F64(@weights[@places[index]]) / F64(@total) }
 
 fn Odds.move_at(self, place: Size) -> Size {
   @places.find(place) else panic("each outcome is one of the node's moves")

@@ -78,6 +78,12 @@ pub fn Node.move_stats(self) -> List<MoveStats<Move>> {
 
 fn Node.stats_of(self, index: Size) -> MoveStats<Move> {
   move = @moves[index]
+  if @odds is some(odds) {
+    visits = @children.get(index)?.visits else 0
+    probability = odds.probability(index)
+    return MoveStats { move, visits, mean_reward: none, bounds: unproven, probability }
+  }
+
   child = @children.get(index)
     else return MoveStats { move, visits: 0, mean_reward: none, bounds: unproven }
   MoveStats {
@@ -86,6 +92,14 @@ fn Node.stats_of(self, index: Size) -> MoveStats<Move> {
     mean_reward: child.mean_reward(@player),
     bounds: child.bounds(@player),
   }
+}
+
+// The most probable outcome, and of equals the first that the game lists, if it's chance's turn.
+internal fn Node.likeliest_outcome(self) -> Move? { @moves[(try @odds).likeliest_move()] }
+
+// Draws an outcome, if it's chance's turn.
+internal fn Node.draw_outcome(self, edit source: any RandomSource) -> Move? fails BadAnswer {
+  @moves[(try @odds).draw_move(edit source)]
 }
 
 // Makes the top of a new tree.

@@ -2,13 +2,16 @@
 import ./bounds { Bounds, assured_reward, is_outclassed }
 import ./game { Reward }
 
-// What's known about a move, from the side of the player who would make it.
+// What's known about a move, from the side of the player who would make it. No player makes an
+// outcome of chance, so that has no mean, and bounds of 0 to 1. Its node has each player's.
 pub data MoveStats<Move: Owned + Copy + Equal> {
   move: Move,
   visits: Int,
   // This is none until the move has been tried.
   mean_reward: F64?,
   bounds: Bounds,
+  // This is none unless it's chance's turn.
+  probability: F64? = none,
 }
 
 // Returns the position of the move to play. It's the safest move, unless the most visited of those

@@ -76,8 +76,8 @@ pub fn Search.run(edit self, playouts: Size, edit source: any RandomSource) fail
   }
 }
 
-// Makes a move, for whichever player's turn it is. What was learned about the position that it
-// leads to is kept, and the rest of the tree is freed.
+// Makes a move, for whichever player's turn it is, or the outcome that chance really gave. What was
+// learned about the position that it leads to is kept, and the rest of the tree is freed.
 pub fn Search.advance(edit self, move: G.Move) fails IllegalMove | BadAnswer {
   claim if succeeds and (old @root).child(move) is some(child) { @root.keeps_all_of(child) }
   claim if succeeds and (old @root).child(move) is none { @root.visits == 0 }
@@ -104,6 +104,12 @@ pub fn Search.advance(edit self, move: G.Move) fails IllegalMove | BadAnswer {
   @position = next
 }
 
+// Draws one of chance's outcomes by its probability, for self-play, or returns none if it isn't
+// chance's turn. The search is unchanged until you advance by the outcome.
+pub fn Search.draw_outcome(self, edit source: any RandomSource) -> G.Move? fails BadAnswer {
+  @root.draw_outcome(edit source)
+}
+
 // Every legal move, with what's known about it, most visited first. The first needn't be the best,
 // since a move gets no more visits once it's solved.
 pub fn Search.moves(self) -> List<MoveStats<G.Move>> {
@@ -120,7 +126,7 @@ pub fn Search.moves(self) -> List<MoveStats<G.Move>> {
   @root.move_stats()
 }
 
-// The move to play, or none if the game is over.
+// The move to play, or none if it's chance's turn or the game is over.
 pub fn Search.best_move(self) -> G.Move? {
   spec moves = @moves()
 
@@ -158,13 +164,14 @@ pub fn Search.best_move(self) -> G.Move? {
 }
 
 // The play that the search expects: the best move, the best reply to it, and so on as far as the
-// tree goes. The later moves rest on fewer playouts.
+// tree goes. Chance is expected to give its most probable outcome. The later moves rest on fewer
+// playouts.
 pub fn Search.expected_line(self) -> List<G.Move> {
   claim identical(result.first(), @best_move())
   claim if @is_valid() { is_legal_line(@position, result) }
 
   var line = List<G.Move>(), node: read Node<G.Move> = @root
-  while @best_move_at(node) is some(move) {
+  while (node.likeliest_outcome() else @best_move_at(node)) is some(move) {
     invariant if line.is_empty() {
       identical(node, @root)
     } else {
@@ -192,6 +199,7 @@ fn Search.best_move_at(self, node: Node<G.Move>) -> G.Move? {
     node.move_stats().is_empty()
   }
 
+  if node.turn() is some(:chance) { return none }
   moves = node.move_stats()
   moves[try recommend(moves, @options.losing_reward)].move
 }

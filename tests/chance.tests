@@ -43,6 +43,29 @@ Throw is Game {
   }
 }
 
+test "at chance's turn, outcomes are listed by their odds, and none is recommended" {
+  var search = Search.new(Throw {}), rng = random.new(1)
+  search.run(each(0, 1, 20, 2000), edit rng)
+  expect search.root.turn() == Turn.chance and search.best_move() is none
+  expect search.expected_line() == [7]
+  expect search.moves().map(stats => stats.move).sorted() == List.filled_by(11, n => n + 2)
+  for stats in search.moves() {
+    expect stats.probability == F64([1, 2, 3, 4, 5, 6, 5, 4, 3, 2, 1][stats.move - 2]) / 36.0
+    expect stats.visits == (search.root.child(stats.move)?.visits else 0)
+    expect stats.mean_reward is none and stats.bounds == Bounds { low: 0.0, high: 1.0 }
+  }
+}
+
+test "outcomes are drawn fairly for self-play, which leaves the search as it was" {
+  search = Search.new(Throw {})
+  var rng = random.new(1), sevens = 0
+  for _ in 0..36_000 {
+    if search.draw_outcome(edit rng) == 7 { sevens += 1 }
+  }
+
+  expect 5700 <= sevens <= 6300 and search.root.visits == 0
+}
+
 test "one throw proves only its own share" {
   var search = Search.new(Throw {}), seven = Stuck { number: 15 }
   search.run(1, edit seven)
@@ -174,6 +197,19 @@ test "a tie between a coin and a sure reward leaves the other players in doubt" 
   search.advance(1)
   expect search.root.is_solved()
   expect [0, 1, 2].map(player => F64(search.root.bounds(player).low)) == [0.5, 0.0, 0.5]
+  expect search.expected_line() == [0]
+}
+
+test "the expected line passes through chance by the likeliest outcome, however few visits it has" {
+  reply = Script.turn(0, [:ending([0.25]), :ending([0.75])])
+  luck = Script.draw([(1, :ending([0.0])), (3, reply), (3, :ending([0.5]))])
+  var search = Search.new(delayed(1, luck)), third = Stuck { number: 6 }, rng = random.new(1)
+  search.run(1, edit third)
+  expect search.expected_line() == [0]
+  search.run(9, edit third)
+  expect search.expected_line() == [0, 1]
+  search.run(1000, edit rng)
+  expect search.expected_line() == [0, 1, 1]
 }
 
 test "a node says whose turn it is, once its moves are known" {

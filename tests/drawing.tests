@@ -49,7 +49,8 @@ test "in the tree, a random number draws the same outcome, whether it's untried,
   var search = Search.new(Script.draw(outcomes)), rng = random.new(seed)
   for _ in 0..12 {
     for number, outcome in shares(weights) {
-      var next = copy search, source = Noting { number }
+      var next = copy search, source = Noting { number }, for_self_play = Stuck { number }
+      expect search.draw_outcome(edit for_self_play) == outcome
       next.run(1, edit source)
       expect source.counts == [weights.sum()]
       expect next.root.child(outcome)?.visits == (search.root.child(outcome)?.visits else 0) + 1
@@ -57,6 +58,13 @@ test "in the tree, a random number draws the same outcome, whether it's untried,
 
     search.run(1, edit rng)
   }
+}
+
+test "nothing is drawn for self-play unless it's chance's turn" {
+  search = Search.new(each(delayed(1, lottery([1, 1])), Script.ending([0.5])))
+  var source = Noting { number: 0 }
+  expect search.draw_outcome(edit source) is none and source.counts.is_empty()
+  expect search.moves().all(stats => stats.probability is none)
 }
 
 test "a lone outcome takes no random number" {
@@ -68,6 +76,7 @@ test "a lone outcome takes no random number" {
 test "a draw's random number has to be below the total weight" {
   number = each(-1, 5)
   var search = Search.new(delayed(each(0, 3), lottery([2, 3]))), source = Stuck { number }
+  expect Search.new(lottery([2, 3])).draw_outcome(edit source) fails BadAnswer.random_number(number)
   expect search.run(1, edit source) fails BadAnswer.random_number(number)
 }
 
