@@ -202,8 +202,9 @@ internal fn Node.visit(
     @is_sound(position, win_decides_all)
   }
 
-  if @visits > 0 and not @is_solved() { @open(playout.position, playout.rewards.size) }
-  is_news = if @moves.is_empty() or @is_solved() {
+  is_solved = @is_solved()
+  if @visits > 0 and not is_solved { @open(playout.position, playout.rewards.size) }
+  is_news = if @moves.is_empty() or is_solved {
     @stop_playout(edit playout, edit source)
   } else {
     // allow(may-not-terminate): each call is a level further down, and a new node has none below.
@@ -265,19 +266,21 @@ fn Node.pass_playout_down(
     @is_sound(position, win_decides_all)
   }
 
-  var index = if @odds is some(odds) {
-    odds.draw_move(edit source)
+  // Asking the game, and not the node, lets a game without chance be built without these tests.
+  is_chance = playout.position.is_chance_turn()
+  index = if is_chance {
+    @draw_child(edit source)
   } else if @children.size < @moves.size {
-    @children.size + pick_index(edit source, @moves.size - @children.size)
+    @children.size
   } else {
     @most_urgent_child(exploration)
   }
 
   var is_news = false
-  if index >= @children.size {
-    @moves.swap(@children.size, index)
-    if edit @odds is some(odds) { odds.swap(@children.size, index) }
-    index = @children.size
+  if index == @children.size {
+    if not is_chance {
+      @moves.swap(index, index + pick_index(edit source, @moves.size - index))
+    }
 
     // Otherwise a move could be proven to lose, and its twin be recommended.
     if @moves[index + 1..].has(@moves[index]) { fail :repeated_move }
@@ -304,12 +307,24 @@ fn Node.pass_playout_down(
 
   // Playouts go where there's something to learn, but a player wouldn't pass up a solved move for
   // one that looks worse. If that counted, an opponent with a draw in hand would seem to lose.
-  if @best_solved_child() is some(solved)
+  if not is_chance
+      and @best_solved_child() is some(solved)
       and solved.bounds(@player).low > @children[index].estimate(@player) {
     playout.pay(solved.proven)
   }
 
   is_news
+}
+
+// Draws an outcome, and returns where its child is. An untried one is put next after those that
+// have been tried, where its child will go.
+fn Node.draw_child(edit self, edit source: any RandomSource) -> Size fails BadAnswer {
+  edit odds = @odds else panic("a node at chance's turn has odds")
+  index = odds.draw_move(edit source)
+  if index < @children.size { return index }
+  odds.swap(@children.size, index)
+  @moves.swap(@children.size, index)
+  @children.size
 }
 
 // Works out each player's bounds here.
@@ -354,9 +369,9 @@ fn Node.most_urgent_child(self, exploration: F64) -> Size {
   }) else panic("a node whose moves have all been tried has a child")
 }
 
-// A solved child that pays the mover all that it can be sure of here. Chance has no favorite.
+// A solved child that pays the mover all that it can be sure of here.
 fn Node.best_solved_child(self) -> read Node<Move>? {
-  if @proven.is_empty() or @odds is not none { return none }
+  if @proven.is_empty() { return none }
   assured = @proven[@player].low
   @children.first_where(child => child.is_solved() and child.bounds(@player).low == assured)
 }
