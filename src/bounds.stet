@@ -88,7 +88,7 @@ pub spec fn is_outclassed(move: Bounds, other: Bounds) -> Bool {
   move.high <= other.low and move.low < other.high
 }
 
-spec fn are_within(rewards: [Reward], bounds: [Bounds]) -> Bool {
+pub spec fn are_within(rewards: [Reward], bounds: [Bounds]) -> Bool {
   rewards.size == bounds.size and every i in 0..bounds.size { is_within(rewards[i], bounds[i]) }
 }
 

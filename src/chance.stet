@@ -1,9 +1,10 @@
 // How likely chance's outcomes are, how one is drawn, and what they pay on average.
-import ./bounds { Bounds, unproven }
-import ./game { BadAnswer, Game, RandomSource, Reward, max_total_weight, pick_index }
-
-// An outcome's probability is its weight over the total of its position's weights.
-pub type Weight = Int where 1 <= it <= max_total_weight
+import ./average { average, average_keeps_order, is_average }
+import ./bounds { Bounds, are_within, is_within, unproven }
+import ./game {
+  BadAnswer, Game, RandomSource, Reward, Weight, are_legal_weights, max_total_weight, pick_index,
+  weights_of,
+}
 
 // What a node keeps about chance's turn. The node reorders its moves as it tries them, but this
 // keeps the game's order, so that no draw or average depends on what was drawn before.
@@ -13,8 +14,17 @@ pub type Odds {
   // Where each of the node's moves is in the game's list.
   pub readonly places: List<Size>,
 }
+  claim not @weights.is_empty() and are_legal_weights(@weights) and @total == @weights.sum()
+  claim @places.size == @weights.size and every place in @places { place < @weights.size }
 
 pub fn Odds.new<G: Game>(position: G, outcomes: [G.Move]) -> Odds fails BadAnswer {
+  require not outcomes.is_empty()
+  claim succeeds == are_legal_weights(weights_of(position, outcomes))
+  claim if succeeds {
+    result.weights == weights_of(position, outcomes)
+      and every index, place in result.places { place == index }
+  }
+
   var weights = List<Weight>()
   weigh(position, outcomes, edit weights)
   Odds { total: weights.sum(), weights, places: List.filled_by(outcomes.size, place => place) }
@@ -30,7 +40,16 @@ pub fn Odds.draw_move(self, edit source: any RandomSource) -> Size fails BadAnsw
 
 // The position among the node's moves of the most probable outcome, and of equals the first listed.
 pub fn Odds.likeliest_move(self) -> Size {
+  claim result < @places.size and is_likeliest(@places[result], @weights)
+
   @move_at(@weights.find_max_by(weight => weight) else panic("chance has an outcome to draw"))
+}
+
+// Whether no outcome outweighs this one, and none that's listed earlier equals it.
+pub spec fn is_likeliest(place: Int, weights: [Int]) -> Bool {
+  0 <= place < weights.size and every other, weight in weights {
+    weight < weights[place] or (weight == weights[place] and other >= place)
+  }
 }
 
 // The probability of one of the node's moves.
@@ -42,20 +61,69 @@ fn Odds.move_at(self, place: Size) -> Size {
 
 // A player's bounds at chance's turn, given its bounds after each of the node's moves.
 pub fn Odds.average_bounds(self, moves: [Bounds]) -> Bounds {
-  var listed = List.filled(@weights.size, unproven)
-  for index, bounds in moves { listed[@places[index]] = bounds }
-  Bounds {
-    low: average(listed.map(bounds => bounds.low), @weights),
-    high: average(listed.map(bounds => bounds.high), @weights),
+  require moves.size == @places.size
+  claim every value: Reward {
+    if @could_average(value, moves) { is_within(value, result) }
   }
+
+  var listed = List.filled(@weights.size, unproven)
+  for index, bounds in moves {
+    invariant listed.size == @weights.size
+    invariant every rewards: List<Reward> {
+      if @allows(rewards, moves) { are_within(rewards, listed) }
+    }
+
+    listed[@places[index]] = bounds
+  }
+
+  lows = listed.map(bounds => bounds.low)
+  highs = listed.map(bounds => bounds.high)
+  low = average(lows, @weights)
+  high = average(highs, @weights)
+  prove every value: Reward {
+    every rewards: List<Reward> {
+      if is_average(value, rewards, @weights) and are_within(rewards, listed) {
+        low <= value <= high
+      }
+    }
+  } by {
+    average_keeps_order(low, lows, value, rewards, @weights)
+    average_keeps_order(value, rewards, high, highs, @weights)
+  }
+
+  Bounds { low, high }
+}
+
+// Whether a value is the average of rewards that the bounds after each of the node's moves allow.
+pub spec fn Odds.could_average(self, value: Reward, moves: [Bounds]) -> Bool {
+  any rewards: List<Reward> {
+    is_average(value, rewards, @weights) and @allows(rewards, moves)
+  }
+}
+
+// Whether each outcome's reward, in the game's order, is within its bounds, in the node's order.
+pub spec fn Odds.allows(self, rewards: [Reward], moves: [Bounds]) -> Bool {
+  rewards.size == @weights.size
+    and moves.size == @places.size
+    and every index, place in @places { is_within(rewards[place], moves[index]) }
 }
 
 // Replaces a list's contents with the weights of a position's outcomes.
 pub fn weigh<G: Game>(position: G, outcomes: [G.Move], edit weights: List<Weight>) fails BadAnswer {
+  spec all = weights_of(position, outcomes)
+
+  claim succeeds == are_legal_weights(all)
+  claim if succeeds { weights == all }
+
   weights.clear()
   var total = 0
-  for outcome in outcomes {
+  for index, outcome in outcomes {
+    invariant weights == all[..index] and total == weights.sum() and are_legal_weights(weights)
+
     weight = position.outcome_weight(outcome)
+    prove all[index] == weight
+    prove all.sum() == total + weight + all[index + 1..].sum()
+    prove if are_legal_weights(all) { all[index + 1..].sum() >= 0 }
     if weight < 1 { fail :outcome_weight(weight) }
     if weight > max_total_weight - total { fail :total_weight }
     total += weight
@@ -67,6 +135,7 @@ pub fn weigh<G: Game>(position: G, outcomes: [G.Move], edit weights: List<Weight
 // nothing but the weights.
 pub fn draw(edit source: any RandomSource, weights: [Weight]) -> Size fails BadAnswer {
   require not weights.is_empty()
+  claim if succeeds { result < weights.size }
 
   if weights.size == 1 { return 0 }
   outcome_for(pick_index(edit source, weights.sum()), weights)
@@ -75,31 +144,20 @@ pub fn draw(edit source: any RandomSource, weights: [Weight]) -> Size fails BadA
 // The outcomes share out the numbers below their total weight, in order, and each gets as many as
 // its weight.
 fn outcome_for(number: Size, weights: [Weight]) -> Size {
+  require number < weights.sum()
+  claim never panics
+  claim result < weights.size
+  claim every place, weight in weights {
+    (result == place) == (0 <= number - weights[..place].sum() < weight)
+  }
+
   var end = 0
   for index, weight in weights {
+    invariant end == weights[..index].sum() and end <= number
+
     end += weight
     if number < end { return index }
   }
 
   panic("the number is below the total weight")
-}
-
-// The rewards that are next to 0 and to 1.
-const just_above_zero = 5e-324
-const just_below_one = 0.9999999999999999
-
-// The weighted average of some rewards. Equal rewards give just that reward, so that ties stay
-// ties. Unequal ones never give 0 or 1, which would pass for a sure loss or a sure win.
-pub fn average(rewards: [Reward], weights: [Weight]) -> Reward {
-  require not rewards.is_empty(), weights.size == rewards.size
-
-  var sum = 0.0, least = rewards[0], most = rewards[0]
-  for index, reward in rewards {
-    sum += F64(weights[index]) * reward
-    if reward < least { least = reward }
-    if reward > most { most = reward }
-  }
-
-  if least == most { return least }
-  (sum / F64(weights.sum())).clamp(max(least, just_above_zero), min(most, just_below_one))
 }

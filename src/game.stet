@@ -7,6 +7,9 @@ pub type Reward = F64 where 0.0 <= it <= 1.0
 // The most that the weights of one position's outcomes may add up to.
 pub const max_total_weight = 1_000_000_000
 
+// An outcome's probability is its weight over the total of its position's weights.
+pub type Weight = Int where 1 <= it <= max_total_weight
+
 // A position in a game, which has nothing hidden. Random play has to end, sooner or later.
 pub trait Game: Owned + Copy {
   type Move: Owned + Copy + Equal
@@ -119,6 +122,29 @@ pub fn after_move<G: Game>(position: G, move: G.Move) -> G? {
 // What a finished game pays a player. To a proof, this is none if the game's `reward` doesn't
 // return.
 pub fn final_reward(position: any Game, player: Int) -> Reward? { position.reward(player) }
+
+// Whether the game goes on, and it's chance's turn.
+pub spec fn awaits_chance(position: any Game) -> Bool {
+  not legal_moves(position).is_empty() and ask_if_chance(position) == true
+}
+
+// To a proof, this is none if the game's `is_chance_turn` doesn't return.
+fn ask_if_chance(position: any Game) -> Bool? { position.is_chance_turn() }
+
+// The weights that the game gives some of a position's outcomes.
+pub spec fn weights_of<G: Game>(position: G, outcomes: [G.Move]) -> List<Int> {
+  outcomes.map(outcome => ask_for_weight(position, outcome) else 0)
+}
+
+// To a proof, this is none if the game's `outcome_weight` doesn't return.
+fn ask_for_weight<G: Game>(position: G, outcome: G.Move) -> Int? {
+  position.outcome_weight(outcome)
+}
+
+// Whether a game may give these weights to a position's outcomes.
+pub spec fn are_legal_weights(weights: [Int]) -> Bool {
+  (every weight in weights { weight >= 1 }) and weights.sum() <= 1_000_000_000
+}
 
 // The position that a line of play leads to.
 pub spec fn after_line<G: Game>(position: G, line: [G.Move]) -> G? {

@@ -1,7 +1,7 @@
 // Plays trial games to their end.
 import ./bounds { Bounds }
-import ./chance { Weight, draw, weigh }
-import ./game { BadAnswer, Game, RandomSource, Reward, legal_moves, pick_index }
+import ./chance { draw, weigh }
+import ./game { BadAnswer, Game, RandomSource, Reward, Weight, legal_moves, pick_index }
 
 // The trial game that's under way. One of these serves all of a search's trials.
 pub type Playout<G: Game> {
