@@ -2,8 +2,8 @@
 import ./average { average, average_keeps_order, is_average }
 import ./bounds { Bounds, are_within, is_within, unproven }
 import ./game {
-  BadAnswer, Game, RandomSource, Reward, Weight, are_legal_weights, max_total_weight, pick_index,
-  weights_of,
+  BadAnswer, Game, RandomSource, Reward, Weight, are_legal_weights, legal_moves, max_total_weight,
+  outcome_weights, pick_index, weights_of,
 }
 
 // What a node keeps about chance's turn. The node reorders its moves as it tries them, but this
@@ -30,6 +30,14 @@ pub fn Odds.new<G: Game>(position: G, outcomes: [G.Move]) -> Odds fails BadAnswe
   Odds { total: weights.sum(), weights, places: List.filled_by(outcomes.size, place => place) }
 }
 
+// Whether these are a position's odds, for a node that has its outcomes in this order.
+pub spec fn Odds.are_for<G: Game>(self, position: G, moves: [G.Move]) -> Bool {
+  listed = legal_moves(position)
+  @weights == outcome_weights(position)
+    and moves.size == @places.size
+    and every index, place in @places { identical(moves[index], listed[place]) }
+}
+
 // Follows a swap of two of the node's moves.
 pub fn Odds.swap(edit self, a: Size, b: Size) { @places.swap(a, b) }
 
@@ -45,6 +53,13 @@ pub fn Odds.likeliest_move(self) -> Size {
   @move_at(@weights.find_max_by(weight => weight) else panic("chance has an outcome to draw"))
 }
 
+// Whether an outcome is a position's most probable, and of equals the first that the game lists.
+pub spec fn is_likeliest_outcome<G: Game>(position: G, outcome: G.Move) -> Bool {
+  any place, listed in legal_moves(position) {
+    identical(listed, outcome) and is_likeliest(place, outcome_weights(position))
+  }
+}
+
 // Whether no outcome outweighs this one, and none that's listed earlier equals it.
 pub spec fn is_likeliest(place: Int, weights: [Int]) -> Bool {
   0 <= place < weights.size and every other, weight in weights {
@@ -53,7 +68,27 @@ pub spec fn is_likeliest(place: Int, weights: [Int]) -> Bool {
 }
 
 // The probability of one of the node's moves.
-pub fn Odds.probability(self, index: Size) -> F64 { F64(@weights[@places[index]]) / F64(@total) }
+pub fn Odds.probability(self, index: Size) -> F64 {
+  require index < @places.size
+  claim is_share(result, @places[index], @weights)
+
+  F64(@weights[@places[index]]) / F64(@total)
+}
+
+// Whether a probability is an outcome's weight over the total of its position's weights.
+pub spec fn is_probability_of<G: Game>(position: G, outcome: G.Move, probability: F64?) -> Bool {
+  any place, listed in legal_moves(position) {
+    identical(listed, outcome) and is_share(probability, place, outcome_weights(position))
+  }
+}
+
+// Whether a probability is one of some weights over their total.
+pub spec fn is_share(probability: F64?, place: Int, weights: [Int]) -> Bool {
+  weights.get(place) is some(weight)
+    and 1 <= weight <= weights.sum() <= max_total_weight
+    and probability is some(share)
+    and identical(share, F64(weight) / F64(weights.sum()))
+}
 
 fn Odds.move_at(self, place: Size) -> Size {
   @places.find(place) else panic("each outcome is one of the node's moves")

@@ -131,6 +131,11 @@ pub spec fn awaits_chance(position: any Game) -> Bool {
 // To a proof, this is none if the game's `is_chance_turn` doesn't return.
 fn ask_if_chance(position: any Game) -> Bool? { position.is_chance_turn() }
 
+// The weights of a position's outcomes, as the game lists them.
+pub spec fn outcome_weights(position: any Game) -> List<Int> {
+  weights_of(position, legal_moves(position))
+}
+
 // The weights that the game gives some of a position's outcomes.
 pub spec fn weights_of<G: Game>(position: G, outcomes: [G.Move]) -> List<Int> {
   outcomes.map(outcome => ask_for_weight(position, outcome) else 0)
@@ -161,7 +166,9 @@ pub spec fn is_legal_line<G: Game>(position: G, line: [G.Move]) -> Bool {
     and legal_moves(reached).has(last)
 }
 
-// Whether the game goes on, and gives the turn to a player that it doesn't have.
+// Whether the game goes on, and gives the turn to a player that it doesn't have, or to chance with
+// weights that it may not give.
 pub spec fn has_bad_turn(position: any Game, player_count: Int) -> Bool {
+  if awaits_chance(position) { return not are_legal_weights(outcome_weights(position)) }
   not legal_moves(position).is_empty() and not 0 <= position.player_to_move() < player_count
 }

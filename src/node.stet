@@ -3,10 +3,10 @@ part node_claims, node_lemmas
 
 import ./best_play { are_sound, can_end_in, is_no_better, unfold_best_play }
 import ./bounds { Bounds, allows, bounds_of_bystander, bounds_of_mover, unproven }
-import ./chance { Odds }
+import ./chance { Odds, is_likeliest, is_share }
 import ./game {
-  BadAnswer, Game, RandomSource, Reward, after_line, after_move, checked_player_to_move,
-  has_bad_turn, is_legal_line, legal_moves, pick_index,
+  BadAnswer, Game, RandomSource, Reward, after_line, after_move, awaits_chance,
+  checked_player_to_move, has_bad_turn, is_legal_line, legal_moves, pick_index,
 }
 import ./playout { Playout }
 import ./recommend { MoveStats }
@@ -35,6 +35,7 @@ pub type Node<Move: Owned + Copy + Equal> {
 }
   claim @visits == @stopped + @children.sum(child => child.visits)
   claim @stopped >= 0 and @children.size <= @moves.size
+  claim if @odds is some(odds) { odds.places.size == @moves.size }
   // A move that has been tried is only there once, so all that's known about it is in its child.
   claim every tried in 0..@children.size {
     every later in tried + 1..@moves.size { @moves[later] != @moves[tried] }
@@ -77,6 +78,9 @@ pub fn Node.move_stats(self) -> List<MoveStats<Move>> {
 }
 
 fn Node.stats_of(self, index: Size) -> MoveStats<Move> {
+  require index < @moves.size
+  claim @has_stats_at(index, result)
+
   move = @moves[index]
   if @odds is some(odds) {
     visits = @children.get(index)?.visits else 0
@@ -95,10 +99,24 @@ fn Node.stats_of(self, index: Size) -> MoveStats<Move> {
 }
 
 // The most probable outcome, and of equals the first that the game lists, if it's chance's turn.
-internal fn Node.likeliest_outcome(self) -> Move? { @moves[(try @odds).likeliest_move()] }
+internal fn Node.likeliest_outcome(self) -> Move? {
+  claim if result is some(outcome) {
+    @has_move(outcome) and @has_as_likeliest(outcome)
+  } else {
+    not @is_chance()
+  }
+
+  @moves[(try @odds).likeliest_move()]
+}
 
 // Draws an outcome, if it's chance's turn.
 internal fn Node.draw_outcome(self, edit source: any RandomSource) -> Move? fails BadAnswer {
+  claim if @is_chance() {
+    if succeeds { result is some(outcome) and @has_move(outcome) }
+  } else {
+    succeeds and result is none
+  }
+
   @moves[(try @odds).draw_move(edit source)]
 }
 

@@ -2,14 +2,17 @@
 part of node
 
 // Whether this node has another's counts, rewards and bounds, and the same tree below it. If the
-// other knows its moves, then this has the same ones, tried or not, and the same mover.
+// other knows its moves, then this has the same ones, tried or not, and the same mover or odds.
 pub spec fn Node.keeps_all_of(self, other: Node<Move>) -> Bool {
   @visits == other.visits
     and @stopped == other.stopped
     and identical(@totals, other.totals)
     and identical(@proven, other.proven)
     and identical(@children, other.children)
-    and (other.moves.is_empty() or (identical(@moves, other.moves) and @player == other.player))
+    and (other.moves.is_empty()
+      or (identical(@moves, other.moves)
+        and @player == other.player
+        and identical(@odds, other.odds)))
 }
 
 // Whether a list has each of this node's moves once, with that move's own statistics.
@@ -23,15 +26,20 @@ pub spec fn Node.is_listed_by(self, list: [MoveStats<Move>]) -> Bool {
     })
 }
 
-// Whether these are the statistics of the move at an index, for the player who would make it.
+// Whether these are the statistics of the move at an index, for whoever would make it.
 spec fn Node.has_stats_at(self, index: Int, stats: MoveStats<Move>) -> Bool {
   require 0 <= index < @moves.size
 
   child = @children.get(index)
   identical(stats.move, @moves[index])
     and stats.visits == (child?.visits else 0)
-    and identical(stats.mean_reward, child?.mean_reward(@player))
-    and identical(stats.bounds, child?.bounds(@player) else unproven)
+    and if @odds is some(odds) {
+      stats.credits_nobody() and is_share(stats.probability, odds.places[index], odds.weights)
+    } else {
+      identical(stats.mean_reward, child?.mean_reward(@player))
+        and identical(stats.bounds, child?.bounds(@player) else unproven)
+        and stats.probability is none
+    }
 }
 
 // Whether these are a player's statistics at the node that `child` finds for their move.
@@ -40,12 +48,27 @@ pub spec fn Node.has_stats_for(self, player: Int, stats: MoveStats<Move>) -> Boo
   stats.visits == (child?.visits else 0)
     and identical(stats.mean_reward, child?.mean_reward(player))
     and identical(stats.bounds, child?.bounds(player) else unproven)
+    and stats.probability is none
+}
+
+// Whether this node knows that it's chance's turn.
+pub spec fn Node.is_chance(self) -> Bool { @odds is not none }
+
+// Whether an outcome is the most probable by this node's odds, and of equals the first listed.
+pub spec fn Node.has_as_likeliest(self, outcome: Move) -> Bool {
+  @odds is some(odds) and any index, move in @moves {
+    identical(move, outcome) and is_likeliest(odds.places[index], odds.weights)
+  }
 }
 
 // Whether this node has just the position's legal moves, in any order, and knows whose they are.
 pub spec fn Node.has_moves_of(self, position: any Game of Move) -> Bool {
   is_permutation(@moves, legal_moves(position))
-    and (@moves.is_empty() or @player == position.player_to_move())
+    and if @odds is some(odds) {
+      awaits_chance(position) and odds.are_for(position, @moves)
+    } else {
+      not awaits_chance(position) and (@moves.is_empty() or @player == position.player_to_move())
+    }
 }
 
 // Whether this node is about a position, and each node below is about the one that its move leads

@@ -1,5 +1,5 @@
 // Which move to play, given what the search has learned about each.
-import ./bounds { Bounds, assured_reward, is_outclassed }
+import ./bounds { Bounds, assured_reward, is_outclassed, unproven }
 import ./game { Reward }
 
 // What's known about a move, from the side of the player who would make it. No player makes an
@@ -12,6 +12,11 @@ pub data MoveStats<Move: Owned + Copy + Equal> {
   bounds: Bounds,
   // This is none unless it's chance's turn.
   probability: F64? = none,
+}
+
+// Whether these have no player's mean or bounds.
+pub spec fn MoveStats.credits_nobody(self) -> Bool {
+  @mean_reward is none and identical(@bounds, unproven)
 }
 
 // Returns the position of the move to play. It's the safest move, unless the most visited of those

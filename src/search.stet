@@ -1,9 +1,10 @@
 // A game's current position, and the tree that has grown from it.
 import ./best_play { can_end_in }
 import ./bounds { Bounds, is_outclassed, is_within, unproven }
+import ./chance { is_likeliest_outcome, is_probability_of }
 import ./game {
-  BadAnswer, Game, RandomSource, Reward, after_move, checked_player_count, has_bad_turn,
-  is_legal_line, legal_moves,
+  BadAnswer, Game, RandomSource, Reward, after_move, awaits_chance, checked_player_count,
+  has_bad_turn, is_legal_line, legal_moves,
 }
 import ./node { Node, line_goes_on }
 import ./playout { Playout }
@@ -107,6 +108,16 @@ pub fn Search.advance(edit self, move: G.Move) fails IllegalMove | BadAnswer {
 // Draws one of chance's outcomes by its probability, for self-play, or returns none if it isn't
 // chance's turn. The search is unchanged until you advance by the outcome.
 pub fn Search.draw_outcome(self, edit source: any RandomSource) -> G.Move? fails BadAnswer {
+  claim if @is_valid() {
+    if awaits_chance(@position) {
+      if succeeds {
+        result is some(outcome) and legal_moves(@position).has(outcome)
+      }
+    } else {
+      succeeds and result is none
+    }
+  }
+
   @root.draw_outcome(edit source)
 }
 
@@ -119,8 +130,16 @@ pub fn Search.moves(self) -> List<MoveStats<G.Move>> {
     is_permutation(result.map(stats => stats.move), legal_moves(@position))
   }
 
-  claim if @is_valid() {
+  claim if @is_valid() and not awaits_chance(@position) {
     every stats in result { @root.has_stats_for(@position.player_to_move(), stats) }
+  }
+
+  claim if @is_valid() and awaits_chance(@position) {
+    every stats in result {
+      stats.visits == (@root.child(stats.move)?.visits else 0)
+        and is_probability_of(@position, stats.move, stats.probability)
+        and stats.credits_nobody()
+    }
   }
 
   @root.move_stats()
@@ -135,7 +154,7 @@ pub fn Search.best_move(self) -> G.Move? {
       stats.move == move and is_defensible(stats, moves, @options.losing_reward)
     }
   } else {
-    moves.is_empty()
+    moves.is_empty() or @root.is_chance()
   }
 
   // The same rule, by the game's own moves and the tree's own bounds.
@@ -143,7 +162,11 @@ pub fn Search.best_move(self) -> G.Move? {
   spec loss = @options.losing_reward
 
   claim if @is_valid() {
-    if result is some(move) { legal.has(move) } else { legal.is_empty() }
+    if result is some(move) {
+      legal.has(move) and not awaits_chance(@position)
+    } else {
+      legal.is_empty() or awaits_chance(@position)
+    }
   }
 
   claim if @is_valid() and result is some(move) {
@@ -167,13 +190,19 @@ pub fn Search.best_move(self) -> G.Move? {
 // tree goes. Chance is expected to give its most probable outcome. The later moves rest on fewer
 // playouts.
 pub fn Search.expected_line(self) -> List<G.Move> {
-  claim identical(result.first(), @best_move())
+  claim if not @root.is_chance() { identical(result.first(), @best_move()) }
+  claim if @is_valid() and awaits_chance(@position) {
+    result.first() is some(outcome) and is_likeliest_outcome(@position, outcome)
+  }
+
   claim if @is_valid() { is_legal_line(@position, result) }
 
   var line = List<G.Move>(), node: read Node<G.Move> = @root
   while (node.likeliest_outcome() else @best_move_at(node)) is some(move) {
     invariant if line.is_empty() {
       identical(node, @root)
+    } else if @root.is_chance() {
+      @root.has_as_likeliest(line[0])
     } else {
       identical(line.first(), @best_move())
     }
@@ -189,14 +218,14 @@ pub fn Search.expected_line(self) -> List<G.Move> {
 }
 
 fn Search.best_move_at(self, node: Node<G.Move>) -> G.Move? {
-  claim if result is some(move) { node.has_move(move) }
+  claim if result is some(move) { node.has_move(move) and not node.is_chance() }
   claim if result is some(move) {
     any stats in node.move_stats() {
       identical(stats.move, move)
         and is_defensible(stats, node.move_stats(), @options.losing_reward)
     }
   } else {
-    node.move_stats().is_empty()
+    node.move_stats().is_empty() or node.is_chance()
   }
 
   if node.turn() is some(:chance) { return none }
@@ -213,6 +242,17 @@ pub spec fn Search.is_valid(self) -> Bool {
     and @root.is_sound(@position, @playout.win_decides_all)
     and @root.is_for_players(@player_count)
     and @playout.rewards.size == @player_count
+}
+
+// While the game goes on, the root says whose turn it is, just as the game does.
+pub proof fn Search.turn_is_known(self) {
+  claim if @is_valid() and not legal_moves(@position).is_empty() {
+    if awaits_chance(@position) {
+      @root.turn() is some(:chance)
+    } else {
+      @root.turn() is some(:player(player)) and player == @position.player_to_move()
+    }
+  }
 }
 
 // Whatever best play ends in is within the bounds that a user reads at the root.
