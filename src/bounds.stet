@@ -93,6 +93,6 @@ pub spec fn are_within(rewards: [Reward], bounds: [Bounds]) -> Bool {
 }
 
 // Whether each player's reward is within its bounds. A player who has none may get anything.
-pub spec fn allows(proven: [Bounds], outcome: [Reward]) -> Bool {
-  every player, reward in outcome { is_within(reward, proven.get(player) else unproven) }
+pub spec fn allows(proven: [Bounds], payoff: [Reward]) -> Bool {
+  every player, reward in payoff { is_within(reward, proven.get(player) else unproven) }
 }

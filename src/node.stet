@@ -1,8 +1,11 @@
 // The search tree, and how one playout grows it.
 part node_claims, node_lemmas
 
-import ./best_play { are_sound, can_end_in, is_no_better, unfold_best_play }
-import ./bounds { Bounds, allows, bounds_of_bystander, bounds_of_mover, unproven }
+import ./average { is_average }
+import ./best_play {
+  Depth, are_sound, can_pay_if_cut, hold_beyond, is_average_payoff, is_no_better,
+}
+import ./bounds { Bounds, allows, bounds_of_bystander, bounds_of_mover, is_within, unproven }
 import ./chance { Odds, is_likeliest, is_share }
 import ./game {
   BadAnswer, Game, RandomSource, Reward, after_line, after_move, awaits_chance,
@@ -314,9 +317,10 @@ fn Node.pass_playout_down(
   @visits += 1
   if is_news {
     proven = @bounds_from_children(playout.rewards.size, playout.win_decides_all)
-    proof children_bound_best_play(self, position, win_decides_all)
     prove if (old self).stands_for(position) and (old self).is_sound(position, win_decides_all) {
       are_sound(proven, position, win_decides_all)
+    } by {
+      children_bound_best_play(self, proven, position, win_decides_all)
     }
 
     is_news = proven != @proven
@@ -348,8 +352,8 @@ fn Node.draw_child(edit self, edit source: any RandomSource) -> Size fails BadAn
 // Works out each player's bounds here.
 fn Node.bounds_from_children(self, player_count: Size, win_decides_all: Bool) -> List<Bounds> {
   claim if @is_for_players(player_count) { result.size == player_count }
-  claim every outcome: List<Reward> {
-    if @could_settle_for(outcome, win_decides_all) { allows(result, outcome) }
+  claim every payoff: List<Reward> {
+    if @could_pay(payoff, win_decides_all) { allows(result, payoff) }
   }
 
   if @odds is some(odds) {

@@ -84,6 +84,9 @@ pub spec fn Node.ends_line(self, start: any Game of Move, line: [Move]) -> Bool 
   is_legal_line(start, line) and after_line(start, line) is some(reached) and @stands_for(reached)
 }
 
+// Each player's bounds, or none if nothing is proven.
+pub spec fn Node.all_bounds(self) -> [Bounds] { @proven }
+
 // Whether best play stays within the bounds of this node, and of each node below.
 pub spec fn Node.is_sound(self, position: any Game of Move, win_decides_all: Bool) -> Bool {
   are_sound(@proven, position, win_decides_all) and every index, child in @children {
@@ -97,15 +100,25 @@ pub spec fn Node.is_for_players(self, player_count: Int) -> Bool {
     and every child in @children { child.is_for_players(player_count) }
 }
 
-// Whether the mover could settle for an outcome, as far as the children's bounds tell. One of its
+// Whether best play could have a payoff, as far as the children's bounds tell.
+spec fn Node.could_pay(self, payoff: [Reward], win_decides_all: Bool) -> Bool {
+  odds = @odds else return @could_settle_for(payoff, win_decides_all)
+  every player, value in payoff {
+    any rewards: List<Reward> {
+      is_average(value, rewards, odds.weights) and every index, child in @children {
+        is_within(rewards[odds.places[index]], child.proven.get(player) else unproven)
+      }
+    }
+  }
+}
+
+// Whether the mover could settle for a payoff, as far as the children's bounds tell. One of its
 // moves allows it, none is sure to pay more, and a win that decides all allows it too.
-spec fn Node.could_settle_for(self, outcome: [Reward], win_decides_all: Bool) -> Bool {
-  @player < outcome.size
-    and (@children.size < @moves.size or any child in @children { allows(child.proven, outcome) })
+spec fn Node.could_settle_for(self, payoff: [Reward], win_decides_all: Bool) -> Bool {
+  @player < payoff.size
+    and (@children.size < @moves.size or any child in @children { allows(child.proven, payoff) })
     and every child in @children {
-      child.bounds(@player).low <= outcome[@player]
-        and if win_decides_all and child.bounds(@player).low == 1.0 {
-          allows(child.proven, outcome)
-        }
+      child.bounds(@player).low <= payoff[@player]
+        and if win_decides_all and child.bounds(@player).low == 1.0 { allows(child.proven, payoff) }
     }
 }

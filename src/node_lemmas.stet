@@ -12,49 +12,143 @@ pub proof fn line_goes_on<G: Game>(node: Node<G.Move>, start: G, line: List<G.Mo
   }
 }
 
-// If the children's bounds are sound, the mover could settle for whatever best play ends in.
-proof fn children_bound_best_play<G: Game>(node: Node<G.Move>, position: G, win_decides_all: Bool) {
-  claim if not node.moves.is_empty()
-      and node.has_moves_of(position)
-      and node.is_sound(position, win_decides_all) {
-    every outcome: List<Reward> {
-      if can_end_in(position, outcome, win_decides_all) {
-        node.could_settle_for(outcome, win_decides_all)
-      }
-    }
-  } by {
-    prove every outcome: List<Reward> {
-      if can_end_in(position, outcome, win_decides_all) {
-        node.could_settle_for(outcome, win_decides_all)
-      }
-    } by {
-      could_settle_for_best_play(node, position, outcome, win_decides_all)
-    }
-  }
-}
-
-// The same, for one outcome.
-proof fn could_settle_for_best_play<G: Game>(
+// If the children's bounds are sound, so are any that allow all that they leave possible.
+proof fn children_bound_best_play<G: Game>(
   node: Node<G.Move>,
+  proven: [Bounds],
   position: G,
-  outcome: [Reward],
   win_decides_all: Bool,
 ) {
   require not node.moves.is_empty(),
     node.has_moves_of(position),
-    node.is_sound(position, win_decides_all),
-    can_end_in(position, outcome, win_decides_all)
-  claim node.could_settle_for(outcome, win_decides_all)
-
-  unfold_best_play(position, outcome, win_decides_all)
-  prove every index, child in node.children {
-    after_move(position, node.moves[index]) is some(next)
-      and are_sound(child.proven, next, win_decides_all)
+    node.is_sound(position, win_decides_all)
+  require every payoff: List<Reward> {
+    if node.could_pay(payoff, win_decides_all) { allows(proven, payoff) }
   }
 
-  prove every child in node.children {
-    any other: List<Reward> {
-      allows(child.proven, other) and is_no_better(other, outcome, node.player, win_decides_all)
+  claim are_sound(proven, position, win_decides_all)
+
+  children_share_a_horizon(node, node.children.size, position, win_decides_all)
+  prove every horizon: Depth {
+    if node.children_hold_beyond(horizon, node.children.size, position, win_decides_all) {
+      hold_beyond(horizon.deeper(), proven, position, win_decides_all)
+    }
+  } by {
+    prove every depth: Depth {
+      every payoff: List<Reward> {
+        if depth.moves > horizon.deeper().moves
+            and can_pay_if_cut(depth.moves, position, payoff, win_decides_all) {
+          allows(proven, payoff)
+        }
+      }
+    } by {
+      could_pay_what_best_play_does(
+        node,
+        Depth { moves: depth.moves - 1 },
+        position,
+        payoff,
+        win_decides_all,
+      )
+    }
+  }
+}
+
+// Each child's bounds hold beyond some horizon, so the first few all hold beyond the furthest.
+proof fn children_share_a_horizon<G: Game>(
+  node: Node<G.Move>,
+  count: Int,
+  position: G,
+  win_decides_all: Bool,
+) {
+  require 0 <= count <= node.children.size, node.is_sound(position, win_decides_all)
+  claim any horizon: Depth {
+    node.children_hold_beyond(horizon, count, position, win_decides_all)
+  }
+
+  decreases count
+
+  if count == 0 {
+    prove node.children_hold_beyond(Depth { moves: 0 }, count, position, win_decides_all)
+  } else if after_move(position, node.moves[count - 1]) is some(next) {
+    children_share_a_horizon(node, count - 1, position, win_decides_all)
+    proven = node.children[count - 1].proven
+    prove are_sound(proven, next, win_decides_all)
+    prove every earlier: Depth {
+      every own: Depth {
+        if node.children_hold_beyond(earlier, count - 1, position, win_decides_all)
+            and hold_beyond(own, proven, next, win_decides_all) {
+          if own.moves > earlier.moves {
+            node.children_hold_beyond(own, count, position, win_decides_all)
+          } else {
+            node.children_hold_beyond(earlier, count, position, win_decides_all)
+          }
+        }
+      }
+    }
+  }
+}
+
+// Whether the bounds of the first few children hold beyond a horizon.
+spec fn Node.children_hold_beyond(
+  self,
+  horizon: Depth,
+  count: Int,
+  position: any Game of Move,
+  win_decides_all: Bool,
+) -> Bool {
+  every index, child in @children {
+    if index < count {
+      after_move(position, @moves[index]) is some(next)
+        and hold_beyond(horizon, child.proven, next, win_decides_all)
+    }
+  }
+}
+
+// Whether the children's bounds hold if the game is cut off at just this depth below them.
+spec fn Node.children_hold_at(
+  self,
+  depth: Depth,
+  position: any Game of Move,
+  win_decides_all: Bool,
+) -> Bool {
+  every index, child in @children {
+    after_move(position, @moves[index]) is some(next) and every payoff: List<Reward> {
+      if can_pay_if_cut(depth.moves, next, payoff, win_decides_all) { allows(child.proven, payoff) }
+    }
+  }
+}
+
+// Children whose bounds hold for one cut leave possible whatever best play then pays.
+proof fn could_pay_what_best_play_does<G: Game>(
+  node: Node<G.Move>,
+  below: Depth,
+  position: G,
+  payoff: List<Reward>,
+  win_decides_all: Bool,
+) {
+  require not node.moves.is_empty(), node.has_moves_of(position), below.moves >= 0
+  require node.children_hold_at(below, position, win_decides_all)
+  require can_pay_if_cut(below.moves + 1, position, payoff, win_decides_all)
+  claim node.could_pay(payoff, win_decides_all)
+
+  if node.odds is some(odds) {
+    prove any payoffs: List<List<Reward>> {
+      payoffs.size == odds.weights.size
+        and is_average_payoff(payoff, payoffs, odds.weights)
+        and every index, child in node.children {
+          allows(child.proven, payoffs[odds.places[index]])
+        }
+    }
+  } else {
+    prove any move in node.moves {
+      after_move(position, move) is some(next)
+        and can_pay_if_cut(below.moves, next, payoff, win_decides_all)
+    }
+
+    prove every child in node.children {
+      any other: List<Reward> {
+        allows(child.proven, other) and is_no_better(other, payoff, node.player, win_decides_all)
+      }
     }
   }
 }

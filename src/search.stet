@@ -1,5 +1,5 @@
 // A game's current position, and the tree that has grown from it.
-import ./best_play { can_end_in }
+import ./best_play { can_pay, sound_bounds_allow }
 import ./bounds { Bounds, is_outclassed, is_within, unproven }
 import ./chance { is_likeliest_outcome, is_probability_of }
 import ./game {
@@ -255,23 +255,27 @@ pub proof fn Search.turn_is_known(self) {
   }
 }
 
-// Whatever best play ends in is within the bounds that a user reads at the root.
-pub proof fn Search.bounds_hold(self, outcome: List<Reward>) {
-  claim if @is_valid() and can_end_in(@position, outcome, @playout.win_decides_all) {
-    every player, reward in outcome { is_within(reward, @root.bounds(player)) }
+// Each player's expected reward under best play is within the bounds that a user reads at the root.
+pub proof fn Search.bounds_hold(self, payoff: List<Reward>) {
+  claim if @is_valid() and can_pay(@position, payoff, @playout.win_decides_all) {
+    every player, reward in payoff { is_within(reward, @root.bounds(player)) }
   }
+
+  sound_bounds_allow(@root.all_bounds(), @position, payoff, @playout.win_decides_all)
 }
 
 // Once the root is solved, best play gives every player just the reward that a user reads there.
-pub proof fn Search.solution_is_exact(self, outcome: List<Reward>) {
-  require outcome.size == @player_count
+pub proof fn Search.solution_is_exact(self, payoff: List<Reward>) {
+  require payoff.size == @player_count
   claim if @is_valid()
       and @root.is_solved()
-      and can_end_in(@position, outcome, @playout.win_decides_all) {
-    every player, reward in outcome {
+      and can_pay(@position, payoff, @playout.win_decides_all) {
+    every player, reward in payoff {
       @root.bounds(player).low == reward and @root.bounds(player).high == reward
     }
   }
+
+  @bounds_hold(payoff)
 }
 
 // What the tree has proven about a move, for the player whose turn the game says it is.
