@@ -4,14 +4,16 @@ import random
 import ../demo/connect_four { Board }
 
 // One player makes `length` choices among `width` moves. Only the last matters, and higher is
-// better.
-data Corridor { length: Int, width: Int, last: Int = 0 }
+// better. Chance may make the choices instead, with weights that total as much as they may.
+data Corridor { length: Int, width: Int, is_drawn: Bool = false, last: Int = 0 }
 
 Corridor is Game {
   Move = Int
 
   fn player_count(self) -> Int { 1 }
   fn player_to_move(self) -> Int { 0 }
+  fn is_chance_turn(self) -> Bool { @is_drawn }
+  fn outcome_weight(self, _outcome: Int) -> Int { 1_000_000_000 / @width }
   fn win_decides_all(self) -> Bool { true }
   fn reward(self, _player: Int) -> Reward { Reward(F64(@last) / F64(@width)) }
 
@@ -46,4 +48,15 @@ fn main() {
   var wide = Search.new(Corridor { length: 1, width: 10_000 })
   wide.run(10_000, edit rng)
   check(wide.root.is_solved() and wide.best_move() == 9_999, "10,000 moves wide", start)
+
+  start = Clock.monotonic()
+  deep = Search.new(Corridor { length: 10_000, width: 1, is_drawn: true })
+  deep.run(10_000, edit rng)
+  check(deep.root.is_solved() and deep.expected_line().size == 10_000, "10,000 draws deep", start)
+
+  start = Clock.monotonic()
+  wide = Search.new(Corridor { length: 1, width: 10_000, is_drawn: true })
+  wide.run(1_000_000, edit rng)
+  error = (wide.root.bounds(0).low - 0.49995).abs()
+  check(wide.root.is_solved() and error <= 1e-12, "10,000 outcomes wide", start)
 }
