@@ -126,6 +126,32 @@ test "a solved value is the same to the last digit, whatever was drawn" (seed: u
   expect search.root.is_solved() and search.root.bounds(0) == other.root.bounds(0)
 }
 
+// Player 0 gets one of these rewards at random, and player 1 gets the same whichever it is.
+fn die_with_side_payment(faces: [Reward], side_payment: Reward) -> Script {
+  :draw(faces.map(reward => (1, Script.ending([reward, side_payment]))))
+}
+
+test "rounding can break a tie, and the other players' bounds follow the move that it favors" (
+  seed: u8,
+) {
+  // Added up in these two orders, the same faces differ in the last digit.
+  rising = die_with_side_payment([0.1, 0.2, 0.3], 0.0)
+  falling = die_with_side_payment([0.3, 0.2, 0.1], 0.5)
+  var search = Search.new(Script.turn(0, [falling, rising])), rng = random.new(seed)
+  search.run(1000, edit rng)
+  expect search.best_move() == 1 and search.root.bounds(1) == Bounds.exactly(0.0)
+  expect_bounds(search.root, 0, 0.2, 0.2)
+}
+
+test "an untried outcome that's too unlikely to show in a float doesn't keep a position unsolved" {
+  half = Script.ending([0.5])
+  game = Script.draw([(1, :draw([(1, :ending([0.0])), (999_999_999, half)])), (999_999_999, half)])
+  var search = Search.new(game), source = Listed { numbers: [1, 0, 1, 0, 1] }
+  search.run(3, edit source)
+  expect search.root.is_solved() and search.root.bounds(0) == Bounds.exactly(0.5)
+  expect search.root.child(0) is some(rare) and not rare.is_solved()
+}
+
 // Outcome 0 has weight 3, and ends the game with nothing. Outcome 1 has weight 1, and pays 0.8
 // after forty choices between two moves.
 data Detour { drawn: Int? = none, choices: Int = 0 }
