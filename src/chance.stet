@@ -103,7 +103,6 @@ pub fn Odds.average_bounds(self, moves: [Bounds]) -> Bounds {
 
   var listed = List.filled(@weights.size, unproven)
   for index, bounds in moves {
-    invariant listed.size == @weights.size
     invariant every rewards: List<Reward> {
       if @allows(rewards, moves) { are_within(rewards, listed) }
     }
@@ -152,13 +151,8 @@ pub fn weigh<G: Game>(position: G, outcomes: [G.Move], edit weights: List<Weight
 
   weights.clear()
   var total = 0
-  for index, outcome in outcomes {
-    invariant weights == all[..index] and total == weights.sum() and are_legal_weights(weights)
-
+  for outcome in outcomes {
     weight = position.outcome_weight(outcome)
-    prove all[index] == weight
-    prove all.sum() == total + weight + all[index + 1..].sum()
-    prove if are_legal_weights(all) { all[index + 1..].sum() >= 0 }
     if weight < 1 { fail :outcome_weight(weight) }
     if weight > max_total_weight - total { fail :total_weight }
     total += weight

@@ -67,24 +67,10 @@ proof fn children_share_a_horizon<G: Game>(
 
   decreases count
 
-  if count == 0 {
-    prove node.children_hold_beyond(Depth { moves: 0 }, count, position, win_decides_all)
-  } else if after_move(position, node.moves[count - 1]) is some(next) {
+  if count > 0 and after_move(position, node.moves[count - 1]) is some(next) {
     children_share_a_horizon(node, count - 1, position, win_decides_all)
     proven = node.children[count - 1].proven
     prove are_sound(proven, next, win_decides_all)
-    prove every earlier: Depth {
-      every own: Depth {
-        if node.children_hold_beyond(earlier, count - 1, position, win_decides_all)
-            and hold_beyond(own, proven, next, win_decides_all) {
-          if own.moves > earlier.moves {
-            node.children_hold_beyond(own, count, position, win_decides_all)
-          } else {
-            node.children_hold_beyond(earlier, count, position, win_decides_all)
-          }
-        }
-      }
-    }
   }
 }
 
@@ -132,6 +118,7 @@ proof fn could_pay_what_best_play_does<G: Game>(
   claim node.could_pay(payoff, win_decides_all)
 
   if node.odds is some(odds) {
+    // The payoff is an average of one for each outcome, and each of those is within its bounds.
     prove any payoffs: List<List<Reward>> {
       payoffs.size == odds.weights.size
         and is_average_payoff(payoff, payoffs, odds.weights)
@@ -140,6 +127,7 @@ proof fn could_pay_what_best_play_does<G: Game>(
         }
     }
   } else {
+    // The payoff is that of some move, and no move is sure of a better one.
     prove any move in node.moves {
       after_move(position, move) is some(next)
         and can_pay_if_cut(below.moves, next, payoff, win_decides_all)
