@@ -21,7 +21,7 @@ None.
 - The best move is the one that's sure to pay most, unless the most visited move that could pay more has a higher mean than that. So a proven win is always taken, though it may not be the quickest.
 - A move that's sure of a reward and could pay more is chosen over one that pays just that reward, whatever their visits and means.
 - When every move is proven to lose, the best is the one that loses least, and then the one that took most visits to refute.
-- Before any playout, the best move is the first that the game lists.
+- Before any playout, a player's best move is the first that the game lists.
 - If a player has a solved move and a playout explores one that looks worse, the positions above count the solved move's rewards. So a mean reward isn't always the plain average of the trial games. An outcome that chance draws is never swapped for another.
 - A move's mean reward isn't rewritten when the move is solved. Its bounds say what it's really worth.
 - The expected line may stop before the game does, and its last move may be untried.
