@@ -17,6 +17,12 @@ import ./recommend { MoveStats }
 // Who moves next in a position.
 pub type Turn = player(Size) | chance | game_over
 
+// A position's legal moves, and whose they are. Chance's are boxed, so that this takes no more room
+// than a player's alone. Eight more bytes in each node would slow a large search by 3%.
+type Choice<Move: Owned + Copy + Equal> = player(Size, List<Move>) | chance(Box<Draw<Move>>)
+
+data Draw<Move: Owned + Copy + Equal> { outcomes: List<Move>, odds: Odds }
+
 // A position that the search has reached, with what it has learned there.
 pub type Node<Move: Owned + Copy + Equal> {
   // How many playouts have reached this position.
@@ -27,22 +33,35 @@ pub type Node<Move: Owned + Copy + Equal> {
   totals: List<F64> = [],
   // Each player's bounds. It's empty until something is proven, here or in a child.
   proven: List<Bounds> = [],
-  // The legal moves, and whose they are. Most nodes are visited only once, so these aren't asked
-  // for until the second visit.
-  moves: List<Move> = [],
-  player: Size = 0,
-  // At chance's turn this takes the place of `player`. The box keeps the players' nodes small.
-  odds: Box<Odds>? = none,
-  // The moves that have been tried come first, and `children[i]` is where `moves[i]` leads.
+  // Most nodes are visited only once, so this has no moves until the second visit.
+  choice: Choice<Move> = :player(0, []),
+  // The moves that have been tried come first, and `children[i]` is where `moves()[i]` leads.
   children: List<Node<Move>> = [],
 }
   claim @visits == @stopped + @children.sum(child => child.visits)
-  claim @stopped >= 0 and @children.size <= @moves.size
-  claim if @odds is some(odds) { odds.places.size == @moves.size }
+  claim @stopped >= 0 and @children.size <= @moves().size
+  claim if @odds() is some(odds) { odds.places.size == @moves().size }
   // A move that has been tried is only there once, so all that's known about it is in its child.
   claim every tried in 0..@children.size {
-    every later in tried + 1..@moves.size { @moves[later] != @moves[tried] }
+    every later in tried + 1..@moves().size { @moves()[later] != @moves()[tried] }
   }
+
+// A player's moves or chance's outcomes, if they're known yet.
+fn Node.moves(self) -> [Move] {
+  match @choice {
+    :player(_, moves) => moves
+    :chance(draw) => draw.outcomes
+  }
+}
+
+// Who makes this node's moves. This only has a meaning at a player's turn.
+fn Node.player(self) -> Size {
+  if @choice is :player(player, _) { player } else { 0 }
+}
+
+fn Node.odds(self) -> read Odds? {
+  if @choice is :chance(draw) { draw.odds } else { none }
+}
 
 // A player's mean reward from the playouts that reached this position, if any have.
 pub fn Node.mean_reward(self, player: Int) -> F64? { (try @totals.get(player)) / F64(@visits) }
@@ -57,8 +76,8 @@ pub fn Node.is_solved(self) -> Bool {
 
 // Whose turn it is, or none if this node's moves aren't known yet. The root's always are.
 pub fn Node.turn(self) -> Turn? {
-  if @odds is not none { return :chance }
-  if not @moves.is_empty() { return :player(@player) }
+  if @odds() is not none { return :chance }
+  if not @moves().is_empty() { return :player(@player()) }
   if @proven.is_empty() { none } else { :game_over }
 }
 
@@ -66,7 +85,7 @@ pub fn Node.turn(self) -> Turn? {
 pub fn Node.child(self, move: Move) -> read Node<Move>? {
   from self
 
-  @children.get(try @moves.find(move))
+  @children.get(try @moves().find(move))
 }
 
 // The legal moves here, most visited first. Below the root, there are none until a playout has
@@ -75,17 +94,17 @@ pub fn Node.move_stats(self) -> List<MoveStats<Move>> {
   claim @is_listed_by(result)
   claim every i in 1..result.size { result[i - 1].visits >= result[i].visits }
 
-  var all = List.filled_by(@moves.size, index => @stats_of(index))
+  var all = List.filled_by(@moves().size, index => @stats_of(index))
   all.sort_by(stats => -stats.visits)
   all
 }
 
 fn Node.stats_of(self, index: Size) -> MoveStats<Move> {
-  require index < @moves.size
+  require index < @moves().size
   claim @has_stats_at(index, result)
 
-  move = @moves[index]
-  if @odds is some(odds) {
+  move = @moves()[index]
+  if @odds() is some(odds) {
     visits = @children.get(index)?.visits else 0
     probability = odds.probability(index)
     return MoveStats { move, visits, mean_reward: none, bounds: unproven, probability }
@@ -96,8 +115,8 @@ fn Node.stats_of(self, index: Size) -> MoveStats<Move> {
   MoveStats {
     move,
     visits: child.visits,
-    mean_reward: child.mean_reward(@player),
-    bounds: child.bounds(@player),
+    mean_reward: child.mean_reward(@player()),
+    bounds: child.bounds(@player()),
   }
 }
 
@@ -109,7 +128,7 @@ internal fn Node.likeliest_outcome(self) -> Move? {
     not @is_chance()
   }
 
-  @moves[(try @odds).likeliest_move()]
+  @moves()[(try @odds()).likeliest_move()]
 }
 
 // Draws an outcome, if it's chance's turn.
@@ -120,7 +139,7 @@ internal fn Node.draw_outcome(self, edit source: any RandomSource) -> Move? fail
     succeeds and result is none
   }
 
-  @moves[(try @odds).draw_move(edit source)]
+  @moves()[(try @odds()).draw_move(edit source)]
 }
 
 // Makes the top of a new tree.
@@ -138,7 +157,7 @@ internal fn Node.for_position(position: any Game of Move, player_count: Size) ->
 
   var node = Node<Move> {}
   node.open(position, player_count)
-  if node.moves.is_empty() {
+  if node.moves().is_empty() {
     node.proven = List.filled_by(player_count, player => Bounds.exactly(position.reward(player)))
   }
 
@@ -148,7 +167,7 @@ internal fn Node.for_position(position: any Game of Move, player_count: Size) ->
 // Asks the game for this node's moves, unless they're known already.
 fn Node.open(edit self, position: any Game of Move, player_count: Size) fails BadAnswer {
   claim @keeps_all_of(old self)
-  claim fails == ((old @moves).is_empty() and has_bad_turn(position, player_count))
+  claim fails == ((old @moves()).is_empty() and has_bad_turn(position, player_count))
   claim if fails { identical(self, old self) }
   claim if succeeds and (old self).stands_for(position) {
     @stands_for(position) and @has_moves_of(position)
@@ -158,20 +177,19 @@ fn Node.open(edit self, position: any Game of Move, player_count: Size) fails Ba
     if (old self).is_sound(position, win_decides_all) { @is_sound(position, win_decides_all) }
   }
 
-  if not @moves.is_empty() { return }
+  if not @moves().is_empty() { return }
   var moves = List<Move>()
   position.add_legal_moves(edit moves)
   if moves.is_empty() { return }
   if position.is_chance_turn() {
-    @odds = Box.of(Odds.new(position, moves))
+    odds = Odds.new(position, moves)
+    @choice = :chance(Box.of(Draw { outcomes: moves, odds }))
   } else {
-    @player = checked_player_to_move(position, player_count)
+    @choice = :player(checked_player_to_move(position, player_count), moves)
   }
-
-  @moves = moves
 }
 
-internal fn Node.has_move(self, move: Move) -> Bool { @moves.has(move) }
+internal fn Node.has_move(self, move: Move) -> Bool { @moves().has(move) }
 
 // Replaces this node with the one that a move leads to, which stands for `next`.
 internal fn Node.descend(edit self, move: Move, next: any Game of Move, player_count: Size)
@@ -192,7 +210,7 @@ internal fn Node.descend(edit self, move: Move, next: any Game of Move, player_c
     }
   }
 
-  if @moves.find(move) is some(index) and index < @children.size {
+  if @moves().find(move) is some(index) and index < @children.size {
     @children[index].open(next, player_count)
     child = @children.swap_remove(index)
     self = child
@@ -223,9 +241,14 @@ internal fn Node.visit(
     @is_sound(position, win_decides_all)
   }
 
-  is_solved = @is_solved()
-  if @visits > 0 and not is_solved { @open(playout.position, playout.rewards.size) }
-  is_news = if @moves.is_empty() or is_solved {
+  // Most of a playout's way is through nodes with children, whose moves are known already.
+  var stops_here = @is_solved()
+  if not stops_here and @children.is_empty() {
+    if @visits > 0 { @open(playout.position, playout.rewards.size) }
+    stops_here = @moves().is_empty()
+  }
+
+  is_news = if stops_here {
     @stop_playout(edit playout, edit source)
   } else {
     // allow(may-not-terminate): each call is a level further down, and a new node has none below.
@@ -291,7 +314,7 @@ fn Node.pass_playout_down(
   is_chance = playout.position.is_chance_turn()
   index = if is_chance {
     @draw_child(edit source)
-  } else if @children.size < @moves.size {
+  } else if @children.size < @moves().size {
     @children.size
   } else {
     @most_urgent_child(exploration)
@@ -299,18 +322,18 @@ fn Node.pass_playout_down(
 
   var is_news = false
   if index == @children.size {
-    if not is_chance {
-      @moves.swap(index, index + pick_index(edit source, @moves.size - index))
+    if edit @choice is :player(_, moves) {
+      moves.swap(index, index + pick_index(edit source, moves.size - index))
     }
 
     // Otherwise a move could be proven to lose, and its twin be recommended.
-    if @moves[index + 1..].has(@moves[index]) { fail :repeated_move }
-    playout.position.play(@moves[index])
+    if @moves()[index + 1..].has(@moves()[index]) { fail :repeated_move }
+    playout.position.play(@moves()[index])
     var child = Node<Move> {}
     is_news = child.visit(edit playout, edit source, exploration)
     @children.push(child)
   } else {
-    playout.position.play(@moves[index])
+    playout.position.play(@moves()[index])
     is_news = @children[index].visit(edit playout, edit source, exploration)
   }
 
@@ -331,7 +354,7 @@ fn Node.pass_playout_down(
   // one that looks worse. If that counted, an opponent with a draw in hand would seem to lose.
   if not is_chance
       and @best_solved_child() is some(solved)
-      and solved.bounds(@player).low > @children[index].estimate(@player) {
+      and solved.bounds(@player()).low > @children[index].estimate(@player()) {
     playout.pay(solved.proven)
   }
 
@@ -341,11 +364,11 @@ fn Node.pass_playout_down(
 // Draws an outcome, and returns where its child is. An untried one is put next after those that
 // have been tried, where its child will go.
 fn Node.draw_child(edit self, edit source: any RandomSource) -> Size fails BadAnswer {
-  edit odds = @odds else panic("a node at chance's turn has odds")
-  index = odds.draw_move(edit source)
+  :chance(draw) = edit @choice else panic("a node at chance's turn has odds")
+  index = draw.odds.draw_move(edit source)
   if index < @children.size { return index }
-  odds.swap(@children.size, index)
-  @moves.swap(@children.size, index)
+  draw.odds.swap(@children.size, index)
+  draw.outcomes.swap(@children.size, index)
   @children.size
 }
 
@@ -356,7 +379,7 @@ fn Node.bounds_from_children(self, player_count: Size, win_decides_all: Bool) ->
     if @could_pay(payoff, win_decides_all) { allows(result, payoff) }
   }
 
-  if @odds is some(odds) {
+  if @odds() is some(odds) {
     return List.filled_by(
       player_count,
       player => odds.average_bounds(@bounds_after_each_move(player)),
@@ -365,37 +388,39 @@ fn Node.bounds_from_children(self, player_count: Size, win_decides_all: Bool) ->
 
   // Another move could only match a win, and it would then pay everybody the same.
   if win_decides_all
-      and @children.first_where(child => child.bounds(@player).low == 1.0) is some(win) {
+      and @children.first_where(child => child.bounds(@player()).low == 1.0) is some(win) {
     return win.proven
   }
 
-  mover = @bounds_after_each_move(@player)
+  mover = @bounds_after_each_move(@player())
   List.filled_by(player_count, player => {
-    if player == @player { return bounds_of_mover(mover) }
+    if player == @player() { return bounds_of_mover(mover) }
     bounds_of_bystander(mover, @bounds_after_each_move(player))
   })
 }
 
 fn Node.bounds_after_each_move(self, player: Size) -> List<Bounds> {
-  List.filled_by(@moves.size, index => @children.get(index)?.bounds(player) else unproven)
+  List.filled_by(@moves().size, index => @children.get(index)?.bounds(player) else unproven)
 }
 
 // The UCB1 rule: a move's estimate, plus a bonus that grows while the move is neglected. Moves that
 // are proven worse than another are left out, and so are solved ones, unless only those remain.
 fn Node.most_urgent_child(self, exploration: F64) -> Size {
-  assured = if @proven.is_empty() { 0.0 } else { @proven[@player].low }
+  player = @player()
+  assured = if @proven.is_empty() { 0.0 } else { @proven[player].low }
   log_visits = F64(@visits).ln()
   @children.find_max_by(child => {
     bonus = exploration * (log_visits / F64(child.visits)).sqrt()
-    (child.bounds(@player).high >= assured, not child.is_solved(), child.estimate(@player) + bonus)
+    (child.bounds(player).high >= assured, not child.is_solved(), child.estimate(player) + bonus)
   }) else panic("a node whose moves have all been tried has a child")
 }
 
 // A solved child that pays the mover all that it can be sure of here.
 fn Node.best_solved_child(self) -> read Node<Move>? {
   if @proven.is_empty() { return none }
-  assured = @proven[@player].low
-  @children.first_where(child => child.is_solved() and child.bounds(@player).low == assured)
+  player = @player()
+  assured = @proven[player].low
+  @children.first_where(child => child.is_solved() and child.bounds(player).low == assured)
 }
 
 // A player's mean reward at a node that has been visited, corrected by what's proven.

@@ -9,35 +9,35 @@ pub spec fn Node.keeps_all_of(self, other: Node<Move>) -> Bool {
     and identical(@totals, other.totals)
     and identical(@proven, other.proven)
     and identical(@children, other.children)
-    and (other.moves.is_empty()
-      or (identical(@moves, other.moves)
-        and @player == other.player
-        and identical(@odds, other.odds)))
+    and (other.moves().is_empty()
+      or (identical(@moves(), other.moves())
+        and @player() == other.player()
+        and identical(@odds(), other.odds())))
 }
 
 // Whether a list has each of this node's moves once, with that move's own statistics.
 pub spec fn Node.is_listed_by(self, list: [MoveStats<Move>]) -> Bool {
-  is_permutation(list.map(stats => stats.move), @moves)
-    and (every index in 0..@moves.size {
+  is_permutation(list.map(stats => stats.move), @moves())
+    and (every index in 0..@moves().size {
       any stats in list { @has_stats_at(index, stats) }
     })
     and (every stats in list {
-      any index in 0..@moves.size { @has_stats_at(index, stats) }
+      any index in 0..@moves().size { @has_stats_at(index, stats) }
     })
 }
 
 // Whether these are the statistics of the move at an index, for whoever would make it.
 spec fn Node.has_stats_at(self, index: Int, stats: MoveStats<Move>) -> Bool {
-  require 0 <= index < @moves.size
+  require 0 <= index < @moves().size
 
   child = @children.get(index)
-  identical(stats.move, @moves[index])
+  identical(stats.move, @moves()[index])
     and stats.visits == (child?.visits else 0)
-    and if @odds is some(odds) {
+    and if @odds() is some(odds) {
       stats.credits_nobody() and is_share(stats.probability, odds.places[index], odds.weights)
     } else {
-      identical(stats.mean_reward, child?.mean_reward(@player))
-        and identical(stats.bounds, child?.bounds(@player) else unproven)
+      identical(stats.mean_reward, child?.mean_reward(@player()))
+        and identical(stats.bounds, child?.bounds(@player()) else unproven)
         and stats.probability is none
     }
 }
@@ -52,30 +52,31 @@ pub spec fn Node.has_stats_for(self, player: Int, stats: MoveStats<Move>) -> Boo
 }
 
 // Whether this node knows that it's chance's turn.
-pub spec fn Node.is_chance(self) -> Bool { @odds is not none }
+pub spec fn Node.is_chance(self) -> Bool { @odds() is not none }
 
 // Whether an outcome is the most probable by this node's odds, and of equals the first listed.
 pub spec fn Node.has_as_likeliest(self, outcome: Move) -> Bool {
-  @odds is some(odds) and any index, move in @moves {
+  @odds() is some(odds) and any index, move in @moves() {
     identical(move, outcome) and is_likeliest(odds.places[index], odds.weights)
   }
 }
 
 // Whether this node has just the position's legal moves, in any order, and knows whose they are.
 pub spec fn Node.has_moves_of(self, position: any Game of Move) -> Bool {
-  is_permutation(@moves, legal_moves(position))
-    and if @odds is some(odds) {
-      awaits_chance(position) and odds.are_for(position, @moves)
+  is_permutation(@moves(), legal_moves(position))
+    and if @odds() is some(odds) {
+      awaits_chance(position) and odds.are_for(position, @moves())
     } else {
-      not awaits_chance(position) and (@moves.is_empty() or @player == position.player_to_move())
+      not awaits_chance(position)
+        and (@moves().is_empty() or @player() == position.player_to_move())
     }
 }
 
 // Whether this node is about a position, and each node below is about the one that its move leads
 // to.
 pub spec fn Node.stands_for(self, position: any Game of Move) -> Bool {
-  (@moves.is_empty() or @has_moves_of(position)) and every index, child in @children {
-    after_move(position, @moves[index]) is some(next) and child.stands_for(next)
+  (@moves().is_empty() or @has_moves_of(position)) and every index, child in @children {
+    after_move(position, @moves()[index]) is some(next) and child.stands_for(next)
   }
 }
 
@@ -90,7 +91,7 @@ pub spec fn Node.all_bounds(self) -> [Bounds] { @proven }
 // Whether best play stays within the bounds of this node, and of each node below.
 pub spec fn Node.is_sound(self, position: any Game of Move, win_decides_all: Bool) -> Bool {
   are_sound(@proven, position, win_decides_all) and every index, child in @children {
-    after_move(position, @moves[index]) is some(next) and child.is_sound(next, win_decides_all)
+    after_move(position, @moves()[index]) is some(next) and child.is_sound(next, win_decides_all)
   }
 }
 
@@ -102,7 +103,7 @@ pub spec fn Node.is_for_players(self, player_count: Int) -> Bool {
 
 // Whether best play could have a payoff, as far as the children's bounds tell.
 spec fn Node.could_pay(self, payoff: [Reward], win_decides_all: Bool) -> Bool {
-  odds = @odds else return @could_settle_for(payoff, win_decides_all)
+  odds = @odds() else return @could_settle_for(payoff, win_decides_all)
   every player, value in payoff {
     any rewards: List<Reward> {
       is_average(value, rewards, odds.weights) and every index, child in @children {
@@ -115,10 +116,12 @@ spec fn Node.could_pay(self, payoff: [Reward], win_decides_all: Bool) -> Bool {
 // Whether the mover could settle for a payoff, as far as the children's bounds tell. One of its
 // moves allows it, none is sure to pay more, and a win that decides all allows it too.
 spec fn Node.could_settle_for(self, payoff: [Reward], win_decides_all: Bool) -> Bool {
-  @player < payoff.size
-    and (@children.size < @moves.size or any child in @children { allows(child.proven, payoff) })
+  @player() < payoff.size
+    and (@children.size < @moves().size or any child in @children { allows(child.proven, payoff) })
     and every child in @children {
-      child.bounds(@player).low <= payoff[@player]
-        and if win_decides_all and child.bounds(@player).low == 1.0 { allows(child.proven, payoff) }
+      child.bounds(@player()).low <= payoff[@player()]
+        and if win_decides_all and child.bounds(@player()).low == 1.0 {
+          allows(child.proven, payoff)
+        }
     }
 }

@@ -19,7 +19,7 @@ proof fn children_bound_best_play<G: Game>(
   position: G,
   win_decides_all: Bool,
 ) {
-  require not node.moves.is_empty(),
+  require not node.moves().is_empty(),
     node.has_moves_of(position),
     node.is_sound(position, win_decides_all)
   require every payoff: List<Reward> {
@@ -67,7 +67,7 @@ proof fn children_share_a_horizon<G: Game>(
 
   decreases count
 
-  if count > 0 and after_move(position, node.moves[count - 1]) is some(next) {
+  if count > 0 and after_move(position, node.moves()[count - 1]) is some(next) {
     children_share_a_horizon(node, count - 1, position, win_decides_all)
     proven = node.children[count - 1].proven
     prove are_sound(proven, next, win_decides_all)
@@ -84,7 +84,7 @@ spec fn Node.children_hold_beyond(
 ) -> Bool {
   every index, child in @children {
     if index < count {
-      after_move(position, @moves[index]) is some(next)
+      after_move(position, @moves()[index]) is some(next)
         and hold_beyond(horizon, child.proven, next, win_decides_all)
     }
   }
@@ -98,7 +98,7 @@ spec fn Node.children_hold_at(
   win_decides_all: Bool,
 ) -> Bool {
   every index, child in @children {
-    after_move(position, @moves[index]) is some(next) and every payoff: List<Reward> {
+    after_move(position, @moves()[index]) is some(next) and every payoff: List<Reward> {
       if can_pay_if_cut(depth.moves, next, payoff, win_decides_all) { allows(child.proven, payoff) }
     }
   }
@@ -112,12 +112,12 @@ proof fn could_pay_what_best_play_does<G: Game>(
   payoff: List<Reward>,
   win_decides_all: Bool,
 ) {
-  require not node.moves.is_empty(), node.has_moves_of(position), below.moves >= 0
+  require not node.moves().is_empty(), node.has_moves_of(position), below.moves >= 0
   require node.children_hold_at(below, position, win_decides_all)
   require can_pay_if_cut(below.moves + 1, position, payoff, win_decides_all)
   claim node.could_pay(payoff, win_decides_all)
 
-  if node.odds is some(odds) {
+  if node.odds() is some(odds) {
     // The payoff is an average of one for each outcome, and each of those is within its bounds.
     prove any payoffs: List<List<Reward>> {
       payoffs.size == odds.weights.size
@@ -128,14 +128,14 @@ proof fn could_pay_what_best_play_does<G: Game>(
     }
   } else {
     // The payoff is that of some move, and no move is sure of a better one.
-    prove any move in node.moves {
+    prove any move in node.moves() {
       after_move(position, move) is some(next)
         and can_pay_if_cut(below.moves, next, payoff, win_decides_all)
     }
 
     prove every child in node.children {
       any other: List<Reward> {
-        allows(child.proven, other) and is_no_better(other, payoff, node.player, win_decides_all)
+        allows(child.proven, other) and is_no_better(other, payoff, node.player(), win_decides_all)
       }
     }
   }
