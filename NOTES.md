@@ -12,6 +12,8 @@ None.
 6. The same game and the same random numbers give the same answers.
 7. The search never loads the dice. In the tree, in trial games and for self-play, each outcome is drawn with exactly its probability, whoever it favors, and whether it's untried, solved or neither.
 8. An average of equal values is exactly that value, and an average is 1, or 0, only if all its values are.
+9. No playout makes more moves than the move limit, counted from the current position, so a game that never ends can't hang a search that has one.
+10. A move limit that no playout runs into changes nothing: the same random numbers grow the same tree as with none.
 
 ## Other rules that a user would notice
 - Every move of a player's is tried once, in random order, before any is tried twice. Chance's outcomes are only tried as they're drawn.
@@ -23,6 +25,8 @@ None.
 - When every move is proven to lose, the best is the one that loses least, and then the one that took most visits to refute.
 - Before any playout, a player's best move is the first that the game lists.
 - If a player has a solved move and a playout explores one that looks worse, the positions above count the solved move's rewards. So a mean reward isn't always the plain average of the trial games. An outcome that chance draws is never swapped for another.
+- A game that's called off proves nothing, even where the tree itself reaches the limit. The real game goes on, and an advance may bring its ending within reach, so bounds there would break rule 4.
+- Where a game is called off, it's only asked for its legal moves, to see that it's still going. So a bad turn or weight there isn't refused until a playout or an advance needs it.
 - A move's mean reward isn't rewritten when the move is solved. Its bounds say what it's really worth.
 - The expected line may stop before the game does, and its last move may be untried.
 - After `wins_differ`, bounds that were marked earlier may be wrong. Mend the game, and start a new search.
