@@ -328,12 +328,12 @@ fn Node.pass_playout_down(
 
     // Otherwise a move could be proven to lose, and its twin be recommended.
     if @moves()[index + 1..].has(@moves()[index]) { fail :repeated_move }
-    playout.position.play(@moves()[index])
+    playout.play(@moves()[index])
     var child = Node<Move> {}
     is_news = child.visit(edit playout, edit source, exploration)
     @children.push(child)
   } else {
-    playout.position.play(@moves()[index])
+    playout.play(@moves()[index])
     is_news = @children[index].visit(edit playout, edit source, exploration)
   }
 

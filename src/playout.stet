@@ -5,7 +5,9 @@ import ./game { BadAnswer, Game, RandomSource, Reward, Weight, legal_moves, pick
 
 // The trial game that's under way. One of these serves all of a search's trials.
 pub type Playout<G: Game> {
-  pub position: G,
+  pub readonly position: G,
+  // How many moves it has made, in the tree and beyond it.
+  pub readonly played: Int = 0,
   // What each player got from the trial, once it has finished.
   pub readonly rewards: List<Reward>,
   moves: List<G.Move>,
@@ -29,6 +31,18 @@ pub fn Playout.new(take position: G, player_count: Size) -> Playout<G> {
   }
 }
 
+// Begins the next trial.
+pub fn Playout.restart(edit self, position: G) {
+  @position = position
+  @played = 0
+}
+
+// Makes a move that the tree has chosen.
+pub fn Playout.play(edit self, move: G.Move) {
+  @position.play(move)
+  @played += 1
+}
+
 // Plays random moves until the game is over, and sets the rewards. Returns how many it played.
 pub fn Playout.finish(edit self, edit source: any RandomSource) -> Int fails BadAnswer {
   spec start = old @position
@@ -38,10 +52,14 @@ pub fn Playout.finish(edit self, edit source: any RandomSource) -> Int fails Bad
     every player, reward in @rewards { reward == start.reward(player) }
   }
 
-  var played = 0
+  played_before = @played
   loop {
-    invariant played >= 0
-      and if played == 0 { identical(@position, start) } else { not legal_moves(start).is_empty() }
+    invariant @played >= played_before
+      and if @played == played_before {
+        identical(@position, start)
+      } else {
+        not legal_moves(start).is_empty()
+      }
 
     @moves.clear()
     @position.add_legal_moves(edit @moves)
@@ -53,13 +71,14 @@ pub fn Playout.finish(edit self, edit source: any RandomSource) -> Int fails Bad
       pick_index(edit source, @moves.size)
     }
 
+    // Calling `play` on self would copy the move.
     @position.play(@moves[index])
-    played += 1
+    @played += 1
   }
 
   for player in 0..@rewards.size { @rewards[player] = @position.reward(player) }
   if @win_decides_all { @check_wins() }
-  played
+  @played - played_before
 }
 
 // A game that's wrong about its wins would get false proofs, with nothing to show for it.

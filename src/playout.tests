@@ -18,3 +18,11 @@ test "a random number that's out of range is refused" {
   var playout = Playout.new(Nim { stones: 5 }, 2), source = Stuck { number }
   expect playout.finish(edit source) fails BadAnswer.random_number(number)
 }
+
+test "a playout counts its moves from the restart, whoever chose them" {
+  var playout = Playout.new(Nim { stones: 9 }, 2), source = Stuck { number: 0 }
+  playout.play(3)
+  expect playout.finish(edit source) == 6 and playout.played == 7
+  playout.restart(Nim { stones: 2 })
+  expect playout.finish(edit source) == 2 and playout.played == 2
+}

@@ -72,7 +72,7 @@ pub fn Search.run(edit self, playouts: Size, edit source: any RandomSource) fail
 
   for _ in 0..playouts {
     if @root.is_solved() { return }
-    @playout.position = @position
+    @playout.restart(@position)
     _ = @root.visit(edit @playout, edit source, @options.exploration)
   }
 }
