@@ -5,6 +5,7 @@ pub module
 import ./src/bounds
 import ./src/game
 import ./src/node
+import ./src/playout
 import ./src/recommend
 import ./src/search
 
@@ -15,6 +16,7 @@ pub type BadAnswer = game.BadAnswer
 
 pub type Search<G: Game> = search.Search<G>
 pub type Options = search.Options
+pub type MoveLimit = playout.MoveLimit
 pub type IllegalMove = search.IllegalMove
 pub type Node<Move: Owned + Copy + Equal> = node.Node<Move>
 pub type Turn = node.Turn

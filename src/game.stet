@@ -10,7 +10,8 @@ pub const max_total_weight = 1_000_000_000
 // An outcome's probability is its weight over the total of its position's weights.
 pub type Weight = Int where 1 <= it <= max_total_weight
 
-// A position in a game, which has nothing hidden. Random play has to end, sooner or later.
+// A position in a game, which has nothing hidden. Random play has to end, sooner or later, unless
+// the search has a move limit.
 pub trait Game: Owned + Copy {
   type Move: Owned + Copy + Equal
 

@@ -242,7 +242,7 @@ internal fn Node.visit(
   }
 
   // Most of a playout's way is through nodes with children, whose moves are known already.
-  var stops_here = @is_solved()
+  var stops_here = @is_solved() or playout.is_at_limit()
   if not stops_here and @children.is_empty() {
     if @visits > 0 { @open(playout.position, playout.rewards.size) }
     stops_here = @moves().is_empty()
@@ -279,6 +279,7 @@ fn Node.stop_playout(
     @is_sound(position, win_decides_all)
   }
 
+  // A game that's called off here has no ending to prove, since an advance lets it go on.
   var is_ending = false
   if @is_solved() { playout.pay(@proven) } else { is_ending = playout.finish(edit source) == 0 }
   if is_ending {

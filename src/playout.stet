@@ -1,13 +1,19 @@
-// Plays trial games to their end.
+// Plays trial games to their end, or to the move limit.
+import hint
 import ./bounds { Bounds }
 import ./chance { draw, weigh }
 import ./game { BadAnswer, Game, RandomSource, Reward, Weight, legal_moves, pick_index }
+
+// The most moves that one playout may make.
+pub type MoveLimit = Int where it >= 1
 
 // The trial game that's under way. One of these serves all of a search's trials.
 pub type Playout<G: Game> {
   pub readonly position: G,
   // How many moves it has made, in the tree and beyond it.
   pub readonly played: Int = 0,
+  pub readonly move_limit: MoveLimit?,
+  pub readonly unfinished_reward: Reward,
   // What each player got from the trial, once it has finished.
   pub readonly rewards: List<Reward>,
   moves: List<G.Move>,
@@ -20,10 +26,17 @@ pub type Playout<G: Game> {
     @win_decides_all == old @win_decides_all and @rewards.size == old @rewards.size
   }
 
-pub fn Playout.new(take position: G, player_count: Size) -> Playout<G> {
+pub fn Playout.new(
+  take position: G,
+  player_count: Size,
+  move_limit: MoveLimit?,
+  unfinished_reward: Reward,
+) -> Playout<G> {
   Playout {
     win_decides_all: position.win_decides_all(),
     position,
+    move_limit,
+    unfinished_reward,
     rewards: List.filled(player_count, Reward(0.0)),
     moves: [],
     weights: [],
@@ -37,14 +50,17 @@ pub fn Playout.restart(edit self, position: G) {
   @played = 0
 }
 
+pub fn Playout.is_at_limit(self) -> Bool { @played == @move_limit }
+
 // Makes a move that the tree has chosen.
 pub fn Playout.play(edit self, move: G.Move) {
   @position.play(move)
   @played += 1
 }
 
-// Plays random moves until the game is over, and sets the rewards. Returns how many it played.
-pub fn Playout.finish(edit self, edit source: any RandomSource) -> Int fails BadAnswer {
+// Plays random moves until the game is over, and sets the rewards. Returns how many it played, or
+// none if the game was called off at the move limit.
+pub fn Playout.finish(edit self, edit source: any RandomSource) -> Int? fails BadAnswer {
   spec start = old @position
 
   claim if succeeds { (result == 0) == legal_moves(start).is_empty() }
@@ -52,6 +68,8 @@ pub fn Playout.finish(edit self, edit source: any RandomSource) -> Int fails Bad
     every player, reward in @rewards { reward == start.reward(player) }
   }
 
+  // Inlined into the tree's recursion, this makes a search take 2% to 12% more instructions.
+  hint.no_inline()
   played_before = @played
   loop {
     invariant @played >= played_before
@@ -64,6 +82,12 @@ pub fn Playout.finish(edit self, edit source: any RandomSource) -> Int fails Bad
     @moves.clear()
     @position.add_legal_moves(edit @moves)
     if @moves.is_empty() { break }
+    if @is_at_limit() {
+      // These aren't the game's own rewards, so they aren't checked as its wins are.
+      for edit reward in @rewards { reward = @unfinished_reward }
+      return none
+    }
+
     index = if @position.is_chance_turn() {
       weigh(@position, @moves, edit @weights)
       draw(edit source, @weights)

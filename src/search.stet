@@ -7,7 +7,7 @@ import ./game {
   has_bad_turn, is_legal_line, legal_moves,
 }
 import ./node { Node, line_goes_on }
-import ./playout { Playout }
+import ./playout { MoveLimit, Playout }
 import ./recommend { MoveStats, is_defensible, recommend }
 
 type Weight = F64 where it >= 0.0 and it.is_finite()
@@ -18,6 +18,11 @@ pub data Options {
   // The highest reward that counts as a loss. A move that's proven to pay no more than this is only
   // recommended if every move is. Raise it for a game in which a narrow loss pays more than a rout.
   losing_reward: Reward = 0.0,
+  // The most moves that a playout makes from the current position, chance's outcomes included. A
+  // game that's still going after that many is called off.
+  move_limit: MoveLimit? = none,
+  // What a game that's called off pays every player. It counts in means, but proves nothing.
+  unfinished_reward: Reward = 0.5,
 }
 
 pub type Search<G: Game> {
@@ -57,7 +62,7 @@ pub fn Search.new(take position: G, options: Options = Options {}) -> Search<G> 
 
   player_count = checked_player_count(position)
   root = Node<G.Move>.for_position(position, player_count)
-  playout = Playout.new(position, player_count)
+  playout = Playout.new(position, player_count, options.move_limit, options.unfinished_reward)
   Search { position, root, player_count, options, playout }
 }
 
