@@ -4,11 +4,11 @@ import ../mcts { Bounds, Game, Node, Reward, Search, Turn }
 import ./model { Maze, Spot }
 
 // A maze in which half the turns are chance's, so it may come first, last or several times running.
-data Gamble { spot: Spot }
+pub data Gamble { spot: Spot }
 
-fn Gamble.moves(self) -> List<Int> { @spot.moves() }
-fn Gamble.after(self, move: Int) -> Gamble { Gamble { spot: @spot.after(move) } }
-fn Gamble.players(self) -> Int { @spot.maze.players }
+pub fn Gamble.moves(self) -> List<Int> { @spot.moves() }
+pub fn Gamble.after(self, move: Int) -> Gamble { Gamble { spot: @spot.after(move) } }
+pub fn Gamble.players(self) -> Int { @spot.maze.players }
 
 fn Gamble.turn(self) -> Turn {
   if @moves().is_empty() { return :game_over }
@@ -23,7 +23,7 @@ fn Gamble.weights(self) -> List<Int> {
   weights
 }
 
-Gamble is Game {
+pub Gamble is Game {
   Move = Int
 
   fn player_count(self) -> Int { @players() }
@@ -49,7 +49,7 @@ fn Gamble.expectation(self, value: fn(Int) -> F64) -> F64 {
 
 // Each player's expected reward under best play, with ties broken at random. It expects that to be
 // within the node's bounds, and does the same for every node below.
-fn best_play(gamble: Gamble, node: read Node<Int>?, edit ties: random.Rng) -> List<F64> {
+pub fn best_play(gamble: Gamble, node: read Node<Int>?, edit ties: random.Rng) -> List<F64> {
   var after = List<List<F64>>()
   for move in gamble.moves() {
     after.push(best_play(gamble.after(move), node?.child(move), edit ties))
