@@ -233,7 +233,7 @@ internal fn Node.visit(
   spec player_count = old playout.rewards.size
 
   claim @visits == old @visits + if succeeds { 1 } else { 0 }
-  claim playout.win_decides_all == win_decides_all and playout.rewards.size == player_count
+  claim playout.keeps_rules_of(old playout)
   claim if (old self).is_for_players(player_count) { @is_for_players(player_count) }
   claim if (old self).has_moves_of(position) { @has_moves_of(position) }
   claim if (old self).stands_for(position) { @stands_for(position) }
@@ -271,7 +271,7 @@ fn Node.stop_playout(
   spec player_count = old playout.rewards.size
 
   claim @visits == old @visits + if succeeds { 1 } else { 0 }
-  claim playout.win_decides_all == win_decides_all and playout.rewards.size == player_count
+  claim playout.keeps_rules_of(old playout)
   claim if (old self).is_for_players(player_count) { @is_for_players(player_count) }
   claim if (old self).has_moves_of(position) { @has_moves_of(position) }
   claim if (old self).stands_for(position) { @stands_for(position) }
@@ -302,8 +302,9 @@ fn Node.pass_playout_down(
   spec win_decides_all = old playout.win_decides_all
   spec player_count = old playout.rewards.size
 
+  proved require not playout.is_at_limit()
   claim @visits == old @visits + if succeeds { 1 } else { 0 }
-  claim playout.win_decides_all == win_decides_all and playout.rewards.size == player_count
+  claim playout.keeps_rules_of(old playout)
   claim if (old self).is_for_players(player_count) { @is_for_players(player_count) }
   claim if (old self).has_moves_of(position) { @has_moves_of(position) }
   claim if (old self).stands_for(position) { @stands_for(position) }

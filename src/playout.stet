@@ -22,9 +22,16 @@ pub type Playout<G: Game> {
   // If a win decides all, this has the rewards from the first win that was seen for each player.
   first_wins: List<List<Reward>?>,
 }
-  claim every method {
-    @win_decides_all == old @win_decides_all and @rewards.size == old @rewards.size
-  }
+  claim if @move_limit is some(limit) { @played <= limit }
+  claim every method { @keeps_rules_of(old self) }
+
+// Whether this has all of another's that stays the same throughout a search.
+pub spec fn Playout.keeps_rules_of(self, other: Playout<G>) -> Bool {
+  @win_decides_all == other.win_decides_all
+    and @rewards.size == other.rewards.size
+    and @move_limit == other.move_limit
+    and identical(@unfinished_reward, other.unfinished_reward)
+}
 
 pub fn Playout.new(
   take position: G,
@@ -54,6 +61,8 @@ pub fn Playout.is_at_limit(self) -> Bool { @played == @move_limit }
 
 // Makes a move that the tree has chosen.
 pub fn Playout.play(edit self, move: G.Move) {
+  proved require not @is_at_limit()
+
   @position.play(move)
   @played += 1
 }
@@ -66,6 +75,23 @@ pub fn Playout.finish(edit self, edit source: any RandomSource) -> Int? fails Ba
   claim if succeeds { (result == 0) == legal_moves(start).is_empty() }
   claim if succeeds and result == 0 {
     every player, reward in @rewards { reward == start.reward(player) }
+  }
+
+  // A game that's over pays its own rewards, and one that isn't is called off just at the limit.
+  claim if succeeds {
+    if legal_moves(@position).is_empty() {
+      result == @played - old @played
+        and every player, reward in @rewards { reward == @position.reward(player) }
+    } else {
+      result is none
+        and @played == @move_limit
+        and every reward in @rewards { reward == @unfinished_reward }
+    }
+  }
+
+  // What's paid for a game that's called off is never refused, or remembered as a win.
+  claim if not legal_moves(@position).is_empty() {
+    not (fails :wins_differ(_)) and identical(@first_wins, old @first_wins)
   }
 
   // Inlined into the tree's recursion, this makes a search take 2% to 12% more instructions.

@@ -75,6 +75,9 @@ pub fn Search.run(edit self, playouts: Size, edit source: any RandomSource) fail
 
   claim identical(@position, old @position)
 
+  // This is about the last playout, whether or not it failed. Any playout may be a run's last.
+  claim if (old self).is_valid() and @options.move_limit is some(limit) { @playout.played <= limit }
+
   for _ in 0..playouts {
     if @root.is_solved() { return }
     @playout.restart(@position)
@@ -247,6 +250,8 @@ pub spec fn Search.is_valid(self) -> Bool {
     and @root.is_sound(@position, @playout.win_decides_all)
     and @root.is_for_players(@player_count)
     and @playout.rewards.size == @player_count
+    and @playout.move_limit == @options.move_limit
+    and @playout.unfinished_reward == @options.unfinished_reward
 }
 
 // While the game goes on, the root says whose turn it is, just as the game does.
