@@ -1,5 +1,5 @@
 // Grows trees that are much larger, deeper and wider than those of the other tests.
-import mcts { Game, Reward, Search }
+import mcts { Game, Options, Reward, Search }
 import random
 import ../demo/connect_four { Board }
 
@@ -59,4 +59,16 @@ fn main() {
   wide.run(1_000_000, edit rng)
   error = (wide.root.bounds(0).low - 0.49995).abs()
   check(wide.root.is_solved() and error <= 1e-12, "10,000 outcomes wide", start)
+
+  start = Clock.monotonic()
+  deep = Search.new(Corridor { length: Int.max_value(), width: 1 }, Options { move_limit: 10_000 })
+  deep.run(11_000, edit rng)
+  is_at_limit = deep.root.visits == 11_000 and deep.expected_line().size == 10_000
+  check(is_at_limit, "a tree that reaches a limit of 10,000", start)
+
+  start = Clock.monotonic()
+  var long =
+    Search.new(Corridor { length: Int.max_value(), width: 2 }, Options { move_limit: 100_000_000 })
+  long.run(1, edit rng)
+  check(long.root.mean_reward(0) == 0.5, "a playout of 100,000,000 moves", start)
 }
