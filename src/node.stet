@@ -234,6 +234,7 @@ internal fn Node.visit(
 
   claim @visits == old @visits + if succeeds { 1 } else { 0 }
   claim playout.keeps_rules_of(old playout)
+  claim if (old playout).is_within_limit() { playout.is_within_limit() }
   claim if (old self).is_for_players(player_count) { @is_for_players(player_count) }
   claim if (old self).has_moves_of(position) { @has_moves_of(position) }
   claim if (old self).stands_for(position) { @stands_for(position) }
@@ -272,6 +273,7 @@ fn Node.stop_playout(
 
   claim @visits == old @visits + if succeeds { 1 } else { 0 }
   claim playout.keeps_rules_of(old playout)
+  claim if (old playout).is_within_limit() { playout.is_within_limit() }
   claim if (old self).is_for_players(player_count) { @is_for_players(player_count) }
   claim if (old self).has_moves_of(position) { @has_moves_of(position) }
   claim if (old self).stands_for(position) { @stands_for(position) }
@@ -302,7 +304,10 @@ fn Node.pass_playout_down(
   spec win_decides_all = old playout.win_decides_all
   spec player_count = old playout.rewards.size
 
-  proved require not playout.is_at_limit()
+  claim if (old playout).is_within_limit() and not (old playout).is_at_limit() {
+    playout.is_within_limit()
+  }
+
   claim @visits == old @visits + if succeeds { 1 } else { 0 }
   claim playout.keeps_rules_of(old playout)
   claim if (old self).is_for_players(player_count) { @is_for_players(player_count) }

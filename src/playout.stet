@@ -22,7 +22,6 @@ pub type Playout<G: Game> {
   // If a win decides all, this has the rewards from the first win that was seen for each player.
   first_wins: List<List<Reward>?>,
 }
-  claim if @move_limit is some(limit) { @played <= limit }
   claim every method { @keeps_rules_of(old self) }
 
 // Whether this has all of another's that stays the same throughout a search.
@@ -59,10 +58,13 @@ pub fn Playout.restart(edit self, position: G) {
 
 pub fn Playout.is_at_limit(self) -> Bool { @played == @move_limit }
 
+// This isn't a claim on the type, or a `proved require`, which an importer would have to prove.
+pub spec fn Playout.is_within_limit(self) -> Bool {
+  if @move_limit is some(limit) { @played <= limit }
+}
+
 // Makes a move that the tree has chosen.
 pub fn Playout.play(edit self, move: G.Move) {
-  proved require not @is_at_limit()
-
   @position.play(move)
   @played += 1
 }
@@ -76,6 +78,8 @@ pub fn Playout.finish(edit self, edit source: any RandomSource) -> Int? fails Ba
   claim if succeeds and result == 0 {
     every player, reward in @rewards { reward == start.reward(player) }
   }
+
+  claim if (old self).is_within_limit() { @is_within_limit() }
 
   // A game that's over pays its own rewards, and one that isn't is called off just at the limit.
   claim if succeeds {

@@ -252,6 +252,7 @@ pub spec fn Search.is_valid(self) -> Bool {
     and @playout.rewards.size == @player_count
     and @playout.move_limit == @options.move_limit
     and @playout.unfinished_reward == @options.unfinished_reward
+    and @playout.is_within_limit()
 }
 
 // While the game goes on, the root says whose turn it is, just as the game does.
