@@ -252,7 +252,6 @@ internal fn Node.visit(
   is_news = if stops_here {
     @stop_playout(edit playout, edit source)
   } else {
-    // allow(may-not-terminate): each call is a level further down, and a new node has none below.
     @pass_playout_down(edit playout, edit source, exploration)
   }
 
@@ -293,8 +292,9 @@ fn Node.stop_playout(
   is_ending
 }
 
-// A visit that goes on to a child. Chance draws it, and a player tries each move once first.
-fn Node.pass_playout_down(
+// A visit that goes on to a child. Chance draws it, and a player tries each move once first. It's
+// inlined so that each level of the tree takes one call, which pays for counting a playout's moves.
+inline fn Node.pass_playout_down(
   edit self,
   edit playout: Playout<any Game of Move>,
   edit source: any RandomSource,
@@ -337,6 +337,8 @@ fn Node.pass_playout_down(
     if @moves()[index + 1..].has(@moves()[index]) { fail :repeated_move }
     playout.play(@moves()[index])
     var child = Node<Move> {}
+
+    // allow(may-not-terminate): each call is a level further down, and a new node has none below.
     is_news = child.visit(edit playout, edit source, exploration)
     @children.push(child)
   } else {

@@ -1,5 +1,4 @@
 // Plays trial games to their end, or to the move limit.
-import hint
 import ./bounds { Bounds }
 import ./chance { draw, weigh }
 import ./game { BadAnswer, Game, RandomSource, Reward, Weight, legal_moves, pick_index }
@@ -98,8 +97,6 @@ pub fn Playout.finish(edit self, edit source: any RandomSource) -> Int? fails Ba
     not (fails :wins_differ(_)) and identical(@first_wins, old @first_wins)
   }
 
-  // Inlined into the tree's recursion, this makes a search take 2% to 12% more instructions.
-  hint.no_inline()
   played_before = @played
   loop {
     invariant @played >= played_before
