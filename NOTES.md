@@ -11,7 +11,7 @@ None.
 5. The recommended move is legal, and so is each move of the expected line, which starts with it. At chance's turn nothing is recommended, and the line starts with the most probable outcome.
 6. The same game and the same random numbers give the same answers.
 7. The search never loads the dice. In the tree, in trial games and for self-play, each outcome is drawn with exactly its probability, whoever it favors, and whether it's untried, solved or neither.
-8. An average of equal values is exactly that value, and an average is 1, or 0, only if all its values are.
+8. In the bounds at chance's turn, an average of equal values is exactly that value, and an average is 1, or 0, only if all its values are. That isn't so of mean rewards, but a mean's rounding alone never counts as paying more than a sure reward.
 9. No playout makes more moves than the move limit, counted from the current position, so a game that never ends can't hang a search that has one.
 10. A move limit that no playout runs into changes nothing: the same random numbers grow the same tree as with none.
 

@@ -62,7 +62,13 @@ pub fn recommend<Move: Owned + Copy + Equal>(
   }
 
   bold = boldest else return safest
-  if moves[bold].mean_reward is some(mean) and mean > assured { bold } else { safest else bold }
+  if moves[bold].has_paid_more_than(assured) { bold } else { safest else bold }
+}
+
+// Whether the mean is above a reward by more than rounding could explain. It comes from a sum,
+// which each visit may have put out by another last digit.
+fn MoveStats.has_paid_more_than(self, reward: Reward) -> Bool {
+  @mean_reward is some(mean) and mean > reward * (1.0 + F64(@visits) * F64.epsilon())
 }
 
 // Visits come first, since a high mean may be the luck of a few playouts.
