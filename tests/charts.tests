@@ -75,3 +75,11 @@ pub fn Chart.searched(self, start: Int, playouts: Size, seed: Int) -> Search<Tok
   search.run(playouts, edit rng)
   search
 }
+
+// Adds ten turns of a player's, and returns the first. It gets through by picking the first move
+// every time, and any other pick fails at once.
+pub fn Chart.add_lock(edit self, player: Int, moves: Size, opened: Int, failed: Int) -> Int {
+  var next = opened
+  for _ in 0..10 { next = @add(:turn(player, List.filled(1, next) + List.filled(moves - 1, failed))) }
+  next
+}
