@@ -1,6 +1,9 @@
 // Moves whose reward is certain for the mover, though another player's tie keeps them unsolved.
-import ../mcts { Bounds }
+import random
+import ../mcts { Bounds, Node, Search }
 import ./charts { Chart }
+import ./gambles { Gamble }
+import ./model { Maze }
 
 // Player 1 picks one of two endings, which only differ for player 2.
 fn Chart.add_settlement(edit self) -> Int {
@@ -27,4 +30,32 @@ test "a player is expected to settle, though the playouts go to a move that pays
   ]
   start = chart.add(:turn(1, quit_or_go_on))
   expect chart.searched(start, 1000, each(1..=10)).best_move() == 0
+}
+
+// Follows one playout down the tree, by the visits that it added.
+fn expect_no_waste(before: Node<Int>, after: Node<Int>) {
+  moves = before.move_stats()
+  taken =
+    moves.first_where(stats => (after.child(stats.move)?.visits else 0) > stats.visits) else return
+  if before.turn() is some(:player(_)) and taken.bounds.low == taken.bounds.high {
+    expect moves.all(other => other.bounds.high <= taken.bounds.high)
+  }
+
+  expect_no_waste(before.child(taken.move) else return, after.child(taken.move) else return)
+}
+
+test "no playout goes to a move that's certain for the mover, while another could pay it more" (
+  maze: Maze,
+  seed: u8,
+) {
+  // Ties are commonest where each player's reward has nothing to do with the others'.
+  spot = each(maze, Maze { ..maze, players: 3, depth: 4, payment: :independent }).start()
+  var plain = Search.new(spot), lucky = Search.new(Gamble { spot }), rng = random.new(seed)
+  for _ in 0..80 {
+    (plain_before, lucky_before) = (plain.root, lucky.root)
+    plain.run(1, edit rng)
+    lucky.run(1, edit rng)
+    expect_no_waste(plain_before, plain.root)
+    expect_no_waste(lucky_before, lucky.root)
+  }
 }
