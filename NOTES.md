@@ -14,6 +14,7 @@ None.
 8. In the bounds at chance's turn, an average of equal values is exactly that value, and an average is 1, or 0, only if all its values are. That isn't so of mean rewards, but a mean's rounding alone never counts as paying more than a sure reward.
 9. No playout makes more moves than the move limit, counted from the current position, so a game that never ends can't hang a search that has one.
 10. A move limit that no playout runs into changes nothing: the same random numbers grow the same tree as with none.
+11. No playout goes to a move whose reward for the mover is certain, while another move could pay the mover more.
 
 ## Other rules that a user would notice
 - Every move of a player's is tried once, in random order, before any is tried twice. Chance's outcomes are only tried as they're drawn.
@@ -24,7 +25,7 @@ None.
 - A move that's sure of a reward and could pay more is chosen over one that pays just that reward, whatever their visits and means.
 - When every move is proven to lose, the best is the one that loses least, and then the one that took most visits to refute.
 - Before any playout, a player's best move is the first that the game lists.
-- If a player has a solved move and a playout explores one that looks worse, the positions above count the solved move's rewards. So a mean reward isn't always the plain average of the trial games. An outcome that chance draws is never swapped for another.
+- A move is settled if it's solved, or if its reward for the mover is certain while another move could pay the mover more. If a player has a settled move and a playout explores one that looks worse, the positions above count the settled move's rewards. For a player whose reward there is in doubt, that's its mean, kept within its bounds. So a mean reward isn't always the plain average of the trial games. An outcome that chance draws is never swapped for another.
 - A game that's called off proves nothing, even where the tree itself reaches the limit. The real game goes on, and an advance may bring its ending within reach, so bounds there would break rule 4.
 - Where a game is called off, it's only asked for its legal moves, to see that it's still going. So a bad turn or weight there isn't refused until a playout or an advance needs it.
 - A move's mean reward isn't rewritten when the move is solved. Its bounds say what it's really worth.

@@ -282,7 +282,12 @@ fn Node.stop_playout(
 
   // A game that's called off here has no ending to prove, since an advance lets it go on.
   var is_ending = false
-  if @is_solved() { playout.pay(@proven) } else { is_ending = playout.finish(edit source) == 0 }
+  if @is_solved() {
+    playout.pay(player => @proven[player].low)
+  } else {
+    is_ending = playout.finish(edit source) == 0
+  }
+
   if is_ending {
     @proven = playout.rewards.map(reward => Bounds.exactly(reward))
   }
@@ -359,12 +364,12 @@ inline fn Node.pass_playout_down(
     @proven = proven
   }
 
-  // Playouts go where there's something to learn, but a player wouldn't pass up a solved move for
+  // Playouts go where there's something to learn, but a player wouldn't pass up a settled move for
   // one that looks worse. If that counted, an opponent with a draw in hand would seem to lose.
   if not is_chance
-      and @best_solved_child() is some(solved)
-      and solved.bounds(@player()).low > @children[index].estimate(@player()) {
-    playout.pay(solved.proven)
+      and @best_settled_child() is some(settled)
+      and settled.bounds(@player()).low > @children[index].estimate(@player()) {
+    playout.pay(player => settled.estimate(player))
   }
 
   is_news
@@ -413,27 +418,37 @@ fn Node.bounds_after_each_move(self, player: Size) -> List<Bounds> {
 }
 
 // The UCB1 rule: a move's estimate, plus a bonus that grows while the move is neglected. Moves that
-// are proven worse than another are left out, and so are solved ones, unless only those remain.
+// are proven worse than another are left out, and so are settled ones, unless only those remain.
 fn Node.most_urgent_child(self, exploration: F64) -> Size {
   player = @player()
-  assured = if @proven.is_empty() { 0.0 } else { @proven[player].low }
+  here = @bounds(player)
   log_visits = F64(@visits).ln()
   @children.find_max_by(child => {
     bonus = exploration * (log_visits / F64(child.visits)).sqrt()
-    (child.bounds(player).high >= assured, not child.is_solved(), child.estimate(player) + bonus)
+    is_worse = child.bounds(player).high < here.low
+    (not is_worse, not child.is_settled_for(player, here), child.estimate(player) + bonus)
   }) else panic("a node whose moves have all been tried has a child")
 }
 
-// A solved child that pays the mover all that it can be sure of here.
-fn Node.best_solved_child(self) -> read Node<Move>? {
+// Whether the move to this node needs no more playouts, given the mover's bounds before it. While
+// the mover could get more, only its own reward counts, since another player's tie may leave the
+// rest in doubt for ever.
+fn Node.is_settled_for(self, mover: Size, before: Bounds) -> Bool {
+  if before.is_certain() { @is_solved() } else { @bounds(mover).is_certain() }
+}
+
+// A settled child that pays the mover all that it can be sure of here.
+fn Node.best_settled_child(self) -> read Node<Move>? {
   if @proven.is_empty() { return none }
   player = @player()
-  assured = @proven[player].low
-  @children.first_where(child => child.is_solved() and child.bounds(player).low == assured)
+  here = @proven[player]
+  @children.first_where(child => {
+    child.is_settled_for(player, here) and child.bounds(player).low == here.low
+  })
 }
 
 // A player's mean reward at a node that has been visited, corrected by what's proven.
-fn Node.estimate(self, player: Size) -> F64 {
+fn Node.estimate(self, player: Size) -> Reward {
   bounds = @bounds(player)
   (@totals[player] / F64(@visits)).clamp(bounds.low, bounds.high)
 }

@@ -1,5 +1,4 @@
 // Plays trial games to their end, or to the move limit.
-import ./bounds { Bounds }
 import ./chance { draw, weigh }
 import ./game { BadAnswer, Game, RandomSource, Reward, Weight, legal_moves, pick_index }
 
@@ -144,7 +143,7 @@ fn Playout.check_wins(edit self) fails BadAnswer {
   }
 }
 
-// Sets the rewards to an outcome that's certain, with no need to play.
-pub fn Playout.pay(edit self, outcome: [Bounds]) {
-  for player, bounds in outcome { @rewards[player] = bounds.low }
+// Sets each player's reward to one that the tree knows, with no need to play.
+pub fn Playout.pay(edit self, reward_of: fn(Size) -> Reward) {
+  for player in 0..@rewards.size { @rewards[player] = reward_of(player) }
 }

@@ -130,7 +130,7 @@ pub fn Search.draw_outcome(self, edit source: any RandomSource) -> G.Move? fails
 }
 
 // Every legal move, with what's known about it, most visited first. The first needn't be the best,
-// since a move gets no more visits once it's solved.
+// since a move may get no more visits once its reward is certain.
 pub fn Search.moves(self) -> List<MoveStats<G.Move>> {
   claim @root.is_listed_by(result)
   claim every i in 1..result.size { result[i - 1].visits >= result[i].visits }

@@ -80,6 +80,9 @@ pub fn Chart.searched(self, start: Int, playouts: Size, seed: Int) -> Search<Tok
 // every time, and any other pick fails at once.
 pub fn Chart.add_lock(edit self, player: Int, moves: Size, opened: Int, failed: Int) -> Int {
   var next = opened
-  for _ in 0..10 { next = @add(:turn(player, List.filled(1, next) + List.filled(moves - 1, failed))) }
+  for _ in 0..10 {
+    next = @add(:turn(player, List.filled(1, next) + List.filled(moves - 1, failed)))
+  }
+
   next
 }

@@ -49,14 +49,20 @@ fn worth(node: Node<Int>, player: Int) -> F64 {
   if mean < low { low } else if mean > high { high } else { mean }
 }
 
+// Whether a move is solved, or pays the mover a certain reward while another could pay it more.
+fn is_settled(child: Node<Int>, node: Node<Int>, spot: Spot) -> Bool {
+  Bounds { low, high } = child.bounds(spot.mover())
+  child.is_solved() or (low == high and node.move_stats().any(other => other.bounds.high > high))
+}
+
 fn expect_best_choice(chosen: Node<Int>, node: Node<Int>, spot: Spot, exploration: F64) {
   mover = spot.mover()
   children = tried_children(node, spot)
   expect children.size == spot.moves().size
 
   var candidates = children.filter(child => child.bounds(mover).high >= in_hand(node, spot))
-  if candidates.any(child => not child.is_solved()) {
-    candidates.retain(child => not child.is_solved())
+  if candidates.any(child => not is_settled(child, node, spot)) {
+    candidates.retain(child => not is_settled(child, node, spot))
   }
 
   expect candidates.has(chosen)
@@ -70,13 +76,22 @@ fn urgency(child: Node<Int>, parent: Node<Int>, mover: Int, exploration: F64) ->
   worth(child, mover) + exploration * (F64(parent.visits).ln() / F64(child.visits)).sqrt()
 }
 
-// The sum of a player's rewards. A maze pays in eighths, so rounding makes it exact.
+// The sum of a player's rewards.
 fn total(node: read Node<Int>?, player: Int) -> F64 {
-  ((node?.mean_reward(player) else 0.0) * F64(node?.visits else 0) * 8.0).round() / 8.0
+  (node?.mean_reward(player) else 0.0) * F64(node?.visits else 0)
+}
+
+// Whether two lists of rewards only differ by the rounding in `total`.
+fn are_same(a: [F64], b: [F64]) -> Bool {
+  a.size == b.size and List.filled_by(a.size, i => (a[i] - b[i]).abs()).all(gap => gap <= 1e-12)
 }
 
 fn certain_rewards(solved: Node<Int>, spot: Spot) -> List<F64> {
   List.filled_by(spot.maze.players, player => F64(solved.bounds(player).low))
+}
+
+fn worth_to_each(node: Node<Int>, spot: Spot) -> List<F64> {
+  List.filled_by(spot.maze.players, player => worth(node, player))
 }
 
 // Follows one playout down from a node, and returns the rewards that it counted for there.
@@ -85,12 +100,12 @@ fn follow(before: read Node<Int>?, after: Node<Int>, spot: Spot, exploration: F6
   counted =
     List.filled_by(spot.maze.players, player => total(after, player) - total(before, player))
   node = before else {
-    expect after.stopped == 1 and spot.endings().has(counted)
+    expect after.stopped == 1 and spot.endings().any(ending => are_same(counted, ending))
     return counted
   }
 
   if node.is_solved() {
-    expect after.stopped == node.stopped + 1 and counted == certain_rewards(node, spot)
+    expect after.stopped == node.stopped + 1 and are_same(counted, certain_rewards(node, spot))
     return counted
   }
 
@@ -104,13 +119,13 @@ fn follow(before: read Node<Int>?, after: Node<Int>, spot: Spot, exploration: F6
   mover = spot.mover()
   better = tried_children(after, spot).filter(other => {
     low = other.bounds(mover).low
-    other.is_solved() and low == in_hand(after, spot) and low > worth(child, mover)
+    is_settled(other, after, spot) and low == in_hand(after, spot) and low > worth(child, mover)
   })
 
   if better.is_empty() {
-    expect counted == from_below
+    expect are_same(counted, from_below)
   } else {
-    expect better.any(solved => counted == certain_rewards(solved, spot))
+    expect better.any(settled => are_same(counted, worth_to_each(settled, spot)))
   }
 
   counted
