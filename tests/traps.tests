@@ -1,0 +1,36 @@
+// Moves that do well in random play, until the search proves that they can't pay that much.
+import ./charts { Chart }
+
+// Player 0 wins if 30 coin tosses give an odd number of heads.
+fn Chart.add_even_game(edit self) -> Int {
+  var if_odd = @add(:ending([1.0, 0.0])), if_even = @add(:ending([0.0, 1.0]))
+  for _ in 0..30 {
+    before_odd = @add(:draw([(1, if_even), (1, if_odd)]))
+    if_even = @add(:draw([(1, if_odd), (1, if_even)]))
+    if_odd = before_odd
+  }
+
+  if_even
+}
+
+// Player 1 wins by force, though nearly all of its moves lose.
+fn Chart.add_hidden_loss(edit self) -> Int {
+  lost = @add(:ending([0.0, 1.0]))
+  won = @add(:ending([1.0, 0.0]))
+  @add_lock(1, 20, lost, won)
+}
+
+test "a trap that's proven to pay at most 0.01 isn't chosen over even games" {
+  var chart = Chart { players: 2 }
+  even = chart.add_even_game()
+  loss = chart.add_hidden_loss()
+  trap = chart.add(:draw([(1, even), (99, loss)]))
+  start = chart.add(:turn(0, List.filled(1, trap) + List.filled(20, even)))
+  search = chart.searched(start, each(1000, 2000), each(1..=10))
+  expect search.best_move() is some(1..=20)
+
+  // Its playouts are still reported as they were counted.
+  stats = search.moves().first_where(stats => stats.move == 0) else panic("the trap is legal")
+  expect stats.bounds.high == 0.01 and stats.visits >= 190
+  expect stats.mean_reward is some(mean) and mean > 0.9
+}
