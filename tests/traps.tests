@@ -1,4 +1,6 @@
 // Moves that do well in random play, until the search proves that they can't pay that much.
+import random
+import ../mcts { Reward }
 import ./charts { Chart }
 
 // Player 0 wins if 30 coin tosses give an odd number of heads.
@@ -33,4 +35,34 @@ test "a trap that's proven to pay at most 0.01 isn't chosen over even games" {
   stats = search.moves().first_where(stats => stats.move == 0) else panic("the trap is legal")
   expect stats.bounds.high == 0.01 and stats.visits >= 190
   expect stats.mean_reward is some(mean) and mean > 0.9
+}
+
+type Tenths = Int where 1 <= it <= 9
+
+test "a move isn't recommended on a mean that it can't live up to, over one that pays more" (
+  escapes: (Tenths, Tenths),
+  tenths: Tenths,
+  seed: u8,
+) {
+  // Each trap wins if it escapes the hidden loss. The other moves are long, but always pay the
+  // same.
+  steady = Reward(F64(tenths) / 10.0 - 0.05)
+  var chart = Chart { players: 2 }
+  var moves = List.filled(each(1, 4), chart.add_long_game([steady, 0.0]))
+  win = chart.add_long_game([1.0, 0.0])
+  loss = chart.add_hidden_loss()
+  for escape in [escapes.0, escapes.1].first_items(each(1, 2)) {
+    moves.push(chart.add(:draw([(escape, win), (10 - escape, loss)])))
+  }
+
+  start = chart.add(:turn(0, moves))
+  var search = chart.search_from(start), rng = random.new(seed)
+  for _ in 0..100 {
+    search.run(10, edit rng)
+    best = search.moves().first_where(stats => stats.move == search.best_move())
+      else panic("the game isn't over")
+    if best.mean_reward is some(mean) and mean > best.bounds.high {
+      expect best.bounds.high > steady
+    }
+  }
 }
