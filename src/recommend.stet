@@ -19,9 +19,9 @@ pub spec fn MoveStats.credits_nobody(self) -> Bool {
   @mean_reward is none and identical(@bounds, unproven)
 }
 
-// Returns the position of the move to play. It's the safest move, unless the most visited of those
-// that could pay more has paid more on average. Of two moves that are equally safe, one that could
-// pay more comes first.
+// Returns the position of the move to play. It's the safest move, unless the favorite of those that
+// could pay more has paid more on average. Of two moves that are equally safe, one that could pay
+// more comes first.
 pub fn recommend<Move: Owned + Copy + Equal>(
   moves: [MoveStats<Move>],
   losing_reward: Reward,
@@ -35,51 +35,44 @@ pub fn recommend<Move: Owned + Copy + Equal>(
   if moves.is_empty() { return none }
   assured = assured_reward(moves.map(stats => stats.bounds))
   has_hope = moves.any(stats => stats.bounds.high > losing_reward)
-  has_free_chance = moves.any(stats => stats.bounds.low == assured and stats.bounds.high > assured)
+  hopeful = List<Size>
+    .filled_by(moves.size, index => index)
+    .filter(index => moves[index].bounds.high > losing_reward or not has_hope)
 
-  var safest: Size? = none, boldest: Size? = none
-  for index, stats in moves {
-    invariant if safest is some(at) {
-      at < index and is_defensible(moves[at], moves, losing_reward)
-    }
+  boldest = favorite(moves, hopeful.filter(index => moves[index].bounds.high > assured))
+  if boldest is some(bold) and moves[bold].has_paid_more_than(assured) { return bold }
 
-    invariant if boldest is some(at) {
-      at < index and is_defensible(moves[at], moves, losing_reward)
-    }
+  safe = hopeful.filter(index => moves[index].bounds.low == assured)
+  free_chances = safe.filter(index => moves[index].bounds.high > assured)
+  favorite(moves, free_chances) else favorite(moves, safe) else boldest
+}
 
-    invariant if safest is none and boldest is none {
-      every i in 0..index {
-        (has_hope and moves[i].bounds.high <= losing_reward)
-          or (moves[i].bounds.high <= assured
-            and (has_free_chance or moves[i].bounds.low < assured))
-      }
-    }
+// Picks one of some moves, which are given by their positions. Visits come first, since a high mean
+// may be the luck of a few playouts. But a move whose mean is above its ceiling earned its visits
+// on a false promise, so it gives way if the pick of the less visited ones beats that ceiling.
+fn favorite<Move: Owned + Copy + Equal>(moves: [MoveStats<Move>], candidates: [Size]) -> Size? {
+  claim if result is some(index) { candidates.has(index) } else { candidates.is_empty() }
 
-    if has_hope and stats.bounds.high <= losing_reward { continue }
-    if has_free_chance and stats.bounds.high <= assured { continue }
-    if stats.bounds.low == assured and outranks(stats, moves, safest) { safest = index }
-    if stats.bounds.high > assured and outranks(stats, moves, boldest) { boldest = index }
+  ranked =
+    candidates.sorted_by(index => (-moves[index].visits, -(moves[index].mean_reward else 0.0)))
+  var leader: Size? = none
+  for index in reverse ranked {
+    if leader is some(rival) and moves[index].gives_way_to(moves[rival]) { continue }
+    leader = index
   }
 
-  bold = boldest else return safest
-  if moves[bold].has_paid_more_than(assured) { bold } else { safest else bold }
+  leader
+}
+
+fn MoveStats.gives_way_to(self, rival: MoveStats<Move>) -> Bool {
+  ceiling = @bounds.high
+  @has_paid_more_than(ceiling) and rival.bounds.high > ceiling and rival.has_paid_more_than(ceiling)
 }
 
 // Whether the mean is above a reward by more than rounding could explain. It comes from a sum,
 // which each visit may have put out by another last digit.
 fn MoveStats.has_paid_more_than(self, reward: Reward) -> Bool {
   @mean_reward is some(mean) and mean > reward * (1.0 + F64(@visits) * F64.epsilon())
-}
-
-// Visits come first, since a high mean may be the luck of a few playouts.
-fn outranks<Move: Owned + Copy + Equal>(
-  stats: MoveStats<Move>,
-  moves: [MoveStats<Move>],
-  leader: Size?,
-) -> Bool {
-  other = moves[leader else return true]
-  if stats.visits != other.visits { return stats.visits > other.visits }
-  (stats.mean_reward else 0.0) > (other.mean_reward else 0.0)
 }
 
 // Nothing that's proven speaks against choosing this move.

@@ -45,3 +45,20 @@ test "when every move loses, it takes the one that loses least, or took longest 
   expect recommend([proven(90, 0.1), proven(3, 0.3)], 0.4) == 1
   expect recommend([proven(3, 0.0), proven(90, 0.0)], 0.0) == 1
 }
+
+// Its playouts nearly all won, before it was proven to pay no more than this.
+fn refuted(visits: Int, ceiling: Reward) -> MoveStats<Int> {
+  MoveStats { ..sampled(visits, 0.99), bounds: Bounds { low: 0.0, high: ceiling } }
+}
+
+test "a move whose mean is above its ceiling gives way just to one that beats that ceiling" {
+  expect recommend([refuted(900, 0.4), sampled(90, 0.5)], 0.0) == 1
+  expect recommend([refuted(900, 0.6), sampled(90, 0.5)], 0.0) == 0
+  expect recommend([refuted(900, 0.1), refuted(500, 0.6), sampled(90, 0.5)], 0.0) == 1
+  expect recommend([refuted(900, 0.6), refuted(500, 0.1)], 0.0) == 0
+}
+
+test "nor do a few lucky playouts, or a high ceiling, then make up for visits" {
+  expect recommend([refuted(900, 0.9), sampled(90, 0.2), sampled(1, 1.0)], 0.0) == 0
+  expect recommend([sampled(900, 0.5), refuted(90, 0.6)], 0.0) == 0
+}

@@ -33,7 +33,7 @@ test "a trap that's proven to pay at most 0.01 isn't chosen over even games" {
 
   // Its playouts are still reported as they were counted.
   stats = search.moves().first_where(stats => stats.move == 0) else panic("the trap is legal")
-  expect stats.bounds.high == 0.01 and stats.visits >= 190
+  expect stats.bounds.high == 0.01 and stats.visits == search.root.child(0)?.visits
   expect stats.mean_reward is some(mean) and mean > 0.9
 }
 
