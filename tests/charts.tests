@@ -2,6 +2,7 @@
 // again, or go round in circles.
 import random
 import ../mcts { Game, Options, Reward, Search }
+import ./model { Players }
 
 // A move is a position in a turn's list of places, or in a draw's list of weights and places.
 pub type Place = ending(List<Reward>) | turn(Int, List<Int>) | draw(List<(Int, Int)>)
@@ -85,4 +86,29 @@ pub fn Chart.add_lock(edit self, player: Int, moves: Size, opened: Int, failed: 
   }
 
   next
+}
+
+// A chart of a few places, which starts at 0. Any move may lead to any place, so most have circles.
+pub data Tangle { id: u32, players: Players, has_chance: Bool }
+
+// Its endings pay each player `top`, or now and then half of that or nothing.
+pub fn Tangle.chart(self, top: Reward) -> Chart {
+  var chart = Chart { players: @players, win_decides_all: false }, rng = random.new(@id)
+  turns = 2 + rng.below(5)
+  size = turns + 1 + rng.below(3)
+  for _ in 0..turns {
+    next = List.filled_by(1 + rng.below(3), _ => rng.below(size))
+    _ = chart.add(if @has_chance and rng.below(4) == 0 {
+      :draw(next.map(place => (1 + rng.below(3), place)))
+    } else {
+      :turn(rng.below(@players), next)
+    })
+  }
+
+  for _ in turns..size {
+    shares = List.filled_by(@players, _ => [1.0, 1.0, 1.0, 0.5, 0.0][rng.below(5)])
+    _ = chart.add(:ending(shares.map(share => Reward(share * top))))
+  }
+
+  chart
 }
