@@ -120,6 +120,29 @@ fn Node.stats_of(self, index: Size) -> MoveStats<Move> {
   }
 }
 
+// How many more moves the mover needs after this one, to collect what the move is sure of.
+internal fn Node.moves_to_collect_after(self, move: Move) -> Int {
+  @child(move)?.moves_to_collect(@player()) else 0
+}
+
+// The most moves that a player needs to collect what it's sure of here. It takes the quickest way,
+// but chance and the other players may take the slowest that they haven't been proven to avoid.
+// This is worked out when it's asked for, so that it costs a playout nothing.
+fn Node.moves_to_collect(self, player: Size) -> Int {
+  assured = @bounds(player).low
+  if assured == 0.0 { return 0 }
+  is_chance = @odds() is not none
+  mover = @player()
+  counts = @children.filter_map(child => {
+    is_on_the_way =
+      child.bounds(player).low >= assured and child.bounds(mover).high >= @bounds(mover).low
+    if is_chance or is_on_the_way { 1 + child.moves_to_collect(player) } else { none }
+  })
+
+  // A finished game has no children.
+  (if is_chance or mover != player { counts.max() } else { counts.min() }) else 0
+}
+
 // The most probable outcome, and of equals the first that the game lists, if it's chance's turn.
 internal fn Node.likeliest_outcome(self) -> Move? {
   claim if result is some(outcome) {

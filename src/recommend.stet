@@ -21,10 +21,11 @@ pub spec fn MoveStats.credits_nobody(self) -> Bool {
 
 // Returns the position of the move to play. It's the safest move, unless the favorite of those that
 // could pay more has paid more on average. Of two moves that are equally safe, one that could pay
-// more comes first.
+// more comes first, and of two proven wins, the quicker.
 pub fn recommend<Move: Owned + Copy + Equal>(
   moves: [MoveStats<Move>],
   losing_reward: Reward,
+  moves_to_collect: fn(Move) -> Int,
 ) -> Size? {
   claim if result is some(index) {
     index < moves.size and is_defensible(moves[index], moves, losing_reward)
@@ -42,9 +43,24 @@ pub fn recommend<Move: Owned + Copy + Equal>(
   boldest = favorite(moves, hopeful.filter(index => moves[index].bounds.high > assured))
   if boldest is some(bold) and moves[bold].has_paid_more_than(assured) { return bold }
 
-  safe = hopeful.filter(index => moves[index].bounds.low == assured)
+  var safe = hopeful.filter(index => moves[index].bounds.low == assured)
+  if assured == 1.0 {
+    safe = quickest(safe, index => moves_to_collect(moves[index].move))
+  }
+
   free_chances = safe.filter(index => moves[index].bounds.high > assured)
   favorite(moves, free_chances) else favorite(moves, safe) else boldest
+}
+
+// The candidates that take the fewest moves. Counting walks the tree, so a lone one isn't counted.
+fn quickest(candidates: [Size], count_moves: fn(Size) -> Int) -> List<Size> {
+  claim result.is_empty() == candidates.is_empty()
+  claim every index in result { candidates.has(index) }
+
+  if candidates.size <= 1 { return copy candidates }
+  counted = candidates.map(index => (index, count_moves(index)))
+  fewest = counted.map(pair => pair.1).min()
+  counted.filter(pair => pair.1 == fewest).map(pair => pair.0)
 }
 
 // Picks one of some moves, which are given by their positions. Visits come first, since a high mean

@@ -238,7 +238,8 @@ fn Search.best_move_at(self, node: Node<G.Move>) -> G.Move? {
 
   if node.turn() is some(:chance) { return none }
   moves = node.move_stats()
-  moves[try recommend(moves, @options.losing_reward)].move
+  index = try recommend(moves, @options.losing_reward, move => node.moves_to_collect_after(move))
+  moves[index].move
 }
 
 // Whether the tree agrees with the game. Every search does, since a new one does and each method

@@ -98,11 +98,13 @@ pub fn Tangle.chart(self, top: Reward) -> Chart {
   size = turns + 1 + rng.below(3)
   for _ in 0..turns {
     next = List.filled_by(1 + rng.below(3), _ => rng.below(size))
-    _ = chart.add(if @has_chance and rng.below(4) == 0 {
-      :draw(next.map(place => (1 + rng.below(3), place)))
-    } else {
-      :turn(rng.below(@players), next)
-    })
+    _ = chart.add(
+      if @has_chance and rng.below(4) == 0 {
+        :draw(next.map(place => (1 + rng.below(3), place)))
+      } else {
+        :turn(rng.below(@players), next)
+      }
+    )
   }
 
   for _ in turns..size {
