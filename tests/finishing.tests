@@ -1,6 +1,6 @@
 // Games in which a player can wait, or undo a move, played by the recommendations.
 import random
-import ../mcts { Node, Options, Search }
+import ../mcts { Bounds, Node, Options, Reward, Search }
 import ./charts { Chart, Tangle, Token }
 
 // Runs, takes the recommended move and advances, at every turn. Returns how many moves the game
@@ -24,6 +24,63 @@ test "a player who can win in one move does, though waiting is a proven win too"
 
   (options, playouts) = each((Options { move_limit: 200 }, 100), (Options {}, 10))
   expect moves_to_finish(chart.search_from(0, options), playouts, each(1..=10), 200) == 1
+}
+
+const puzzle = Options { move_limit: 20, unfinished_reward: 0.0 }
+
+// A square room. Place 0 is one corner, and the only ending is in the opposite one.
+fn room(side: Int, reward: Reward) -> Chart {
+  var chart = Chart { players: 1 }
+  for square in 0..side * side - 1 {
+    var next = List<Int>()
+    if square % side > 0 { next.push(square - 1) }
+    if square % side < side - 1 { next.push(square + 1) }
+    if square / side > 0 { next.push(square - side) }
+    if square / side < side - 1 { next.push(square + side) }
+    _ = chart.add(:turn(0, next))
+  }
+
+  _ = chart.add(:ending([reward]))
+  chart
+}
+
+test "it leaves a room whose exit pays 0.9" {
+  set_time_limit(120s)
+  (side, options) = each((2, puzzle), (3, puzzle), (3, Options {}))
+  expect moves_to_finish(room(side, 0.9).search_from(0, options), 1000, each(1..=10), 200)
+    is not none
+}
+
+test "it goes straight to an exit that pays 1" {
+  (side, options, moves) = each((2, puzzle, 2), (3, puzzle, 4), (3, Options {}, 4))
+  expect moves_to_finish(room(side, 1.0).search_from(0, options), 1000, each(1..=10), 200) == moves
+}
+
+// Move 0 stops, and move 1 waits to choose again.
+fn stop_or_wait(reward: Reward) -> Chart {
+  Chart { players: 1, places: [:turn(0, [1, 0]), :ending([reward])] }
+}
+
+test "it stops waiting for 0.9, but never for a loss" {
+  seed = each(1..=10)
+  expect moves_to_finish(stop_or_wait(0.9).search_from(0, puzzle), 100, seed, 200) is not none
+  expect moves_to_finish(stop_or_wait(0.0).search_from(0, puzzle), 100, seed, 300) is none
+}
+
+// Move 0 takes 0.5. After move 1 the player may still take it, or start a long game that pays 0.
+fn Chart.add_free_chance(edit self) -> Int {
+  half = @add(:ending([0.5]))
+  long_game = @add_long_game([0.0])
+  go_on = @add(:turn(0, [half, long_game]))
+  @add(:turn(0, [half, go_on]))
+}
+
+test "at first, it goes on by a move that's sure of as much as stopping, and could pay more" {
+  var chart = Chart { players: 1 }
+  start = chart.add_free_chance()
+  search = chart.searched(start, 100, each(1..=10))
+  expect search.root.child(1)?.bounds(0) == Bounds { low: 0.5, high: 1.0 }
+  expect search.best_move() == 1
 }
 
 // Whether a tree shows a player how to win in so many moves, whatever chance draws, and whichever
