@@ -113,3 +113,33 @@ test "no move is proven to win in fewer moves than the recommended one" (tangle:
     search.advance(rng.choice(search.moves())?.move else break)
   }
 }
+
+// Player 0 follows the recommendations. So do the others, or else they make any move that isn't
+// proven worse for them, and may well be putting off the end.
+fn next_move(search: Search<Token>, all_follow: Bool, edit rng: random.Rng) -> Int? {
+  some(:player(mover)) = search.root.turn() else return search.draw_outcome(edit rng)
+  if mover == 0 or all_follow { return search.best_move() }
+  rng.choice(
+    search.moves().filter(stats => stats.bounds.high >= search.root.bounds(mover).low)
+  )?.move
+}
+
+test "once a player is sure of the most that a game pays, it collects that" (
+  tangle: Tangle,
+  seed: u8,
+) {
+  top = each(Reward(0.3), Reward(0.9), Reward(1.0))
+  options = Options { move_limit: 8, unfinished_reward: each(Reward(0.0), top) }
+  all_follow = each(true, false)
+  var search = tangle.chart(top).search_from(0, options), rng = random.new(seed), was_sure = false
+  for played in 0..500 {
+    search.run(rng.below(30), edit rng)
+    was_sure = was_sure or search.root.bounds(0).low == top
+    if played == 20 and not was_sure { return }
+    search.advance(next_move(search, all_follow, edit rng) else break)
+  }
+
+  if was_sure {
+    expect search.root.turn() is some(:game_over) and search.position.reward(0) == top
+  }
+}
