@@ -1,7 +1,7 @@
 # Notes
 
 ## Open questions about the spec
-None.
+- Should the fifty-turn rule also stop a player whose playouts say that going on pays more? The ticket only lets the preference for a free chance run out, so today it doesn't, and a long game with a small consolation on offer is played as well as ever. But a player who could claim a draw may then wait for ever on an opponent who only blunders in trial games.
 
 ## Rules that must always hold
 1. A node's visits equal its children's visits plus the playouts that stopped there.
@@ -15,6 +15,7 @@ None.
 9. No playout makes more moves than the move limit, counted from the current position, so a game that never ends can't hang a search that has one.
 10. A move limit that no playout runs into changes nothing: the same random numbers grow the same tree as with none.
 11. No playout goes to a move whose reward for the mover is certain, while another move could pay the mover more.
+12. A player who follows the recommendations, and keeps its search between turns, never puts off a sure reward for ever, if that reward isn't a loss and neither an ending nor an unfinished game pays more.
 
 ## Other rules that a user would notice
 - Every move of a player's is tried once, in random order, before any is tried twice. Chance's outcomes are only tried as they're drawn.
@@ -22,9 +23,10 @@ None.
 - A playout that draws a solved outcome stops there, and counts for that outcome's expected rewards.
 - An outcome that's listed twice is refused when it's first drawn in the tree, as a move is when it's first tried.
 - The best move is the one that's sure to pay most, unless the most visited move that could pay more has a higher mean than that. So a proven win is always taken.
-- Of several proven wins, the best is the one that's proven to win in the fewest moves. Every player's moves count, and so do chance's. The other players are taken to pick the slowest move that isn't proven worse for them, and chance its slowest outcome.
+- In the fewest moves to a win or a sure reward, every player's moves count, and so do chance's. The other players are taken to pick the slowest move that isn't proven worse for them, and chance its slowest outcome.
 - A move whose mean is above its own ceiling doesn't count as the most visited, if the move that would take its place has a mean and a ceiling above that ceiling.
-- A move that's sure of a reward and could pay more is chosen over one that pays just that reward, whatever their visits and means.
+- A move that's sure of a reward and could pay more is chosen over one that pays just that reward, whatever their visits and means, until the player's patience runs out. README.md gives that rule.
+- A turn uses up patience when the search advances past it, whichever move is made. A sure reward that's lower than one the player had before doesn't bring its patience back.
 - When every move is proven to lose, the best is the one that loses least, and then the one that took most visits to refute.
 - Before any playout, a player's best move is the first that the game lists.
 - A move is settled if it's solved, or if its reward for the mover is certain while another move could pay the mover more. If a player has a settled move and a playout explores one that looks worse, the positions above count the settled move's rewards. For a player whose reward there is in doubt, that's its mean, kept within its bounds. So a mean reward isn't always the plain average of the trial games. An outcome that chance draws is never swapped for another.

@@ -21,14 +21,16 @@ pub spec fn MoveStats.credits_nobody(self) -> Bool {
 
 // Returns the position of the move to play. It's the safest move, unless the favorite of those that
 // could pay more has paid more on average. Of two moves that are equally safe, one that could pay
-// more comes first, and of two proven wins, the quicker.
+// more comes first. But the quicker does if they're wins, or if the player is out of patience and
+// they aren't losses.
 pub fn recommend<Move: Owned + Copy + Equal>(
   moves: [MoveStats<Move>],
   losing_reward: Reward,
+  is_out_of_patience: Bool,
   moves_to_collect: fn(Move) -> Int,
 ) -> Size? {
   claim if result is some(index) {
-    index < moves.size and is_defensible(moves[index], moves, losing_reward)
+    index < moves.size and is_defensible(moves[index], moves, losing_reward, is_out_of_patience)
   } else {
     moves.is_empty()
   }
@@ -44,7 +46,7 @@ pub fn recommend<Move: Owned + Copy + Equal>(
   if boldest is some(bold) and moves[bold].has_paid_more_than(assured) { return bold }
 
   var safe = hopeful.filter(index => moves[index].bounds.low == assured)
-  if assured == 1.0 {
+  if assured == 1.0 or (is_out_of_patience and assured > losing_reward) {
     safe = quickest(safe, index => moves_to_collect(moves[index].move))
   }
 
@@ -96,10 +98,23 @@ pub spec fn is_defensible<Move: Owned + Copy + Equal>(
   chosen: MoveStats<Move>,
   moves: [MoveStats<Move>],
   losing_reward: Reward,
+  is_out_of_patience: Bool,
 ) -> Bool {
   every other in moves {
     // It's proven to lose only if every move is.
     (chosen.bounds.high > losing_reward or other.bounds.high <= losing_reward)
-      and not is_outclassed(chosen.bounds, other.bounds)
+      and may_pass_over(chosen.bounds, other.bounds, losing_reward, is_out_of_patience)
   }
+}
+
+// Whether one move may be chosen over another. It may not be plainly worse, except that a player
+// who is out of patience may give up the chance of more, to collect the same sure reward.
+pub spec fn may_pass_over(
+  chosen: Bounds,
+  other: Bounds,
+  losing_reward: Reward,
+  is_out_of_patience: Bool,
+) -> Bool {
+  not is_outclassed(chosen, other)
+    or (is_out_of_patience and chosen.low == other.low and chosen.low > losing_reward)
 }

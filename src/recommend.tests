@@ -12,8 +12,12 @@ fn proven(visits: Int, reward: Reward) -> MoveStats<Int> {
 const untried = MoveStats { move: 0, visits: 0, mean_reward: none, bounds: unproven }
 
 // Each move is the number of moves that it then takes to collect.
-fn choose(moves: [MoveStats<Int>], losing_reward: Reward) -> Size? {
-  recommend(moves, losing_reward, move => move)
+fn choose(
+  moves: [MoveStats<Int>],
+  losing_reward: Reward,
+  is_out_of_patience: Bool = false,
+) -> Size? {
+  recommend(moves, losing_reward, is_out_of_patience, move => move)
 }
 
 test "among unproven moves, visits decide, and then the mean" {
@@ -71,4 +75,16 @@ test "a move whose mean is above its ceiling gives way just to one that beats th
 test "nor do a few lucky playouts, or a high ceiling, then make up for visits" {
   expect choose([refuted(900, 0.9), sampled(90, 0.2), sampled(1, 1.0)], 0.0) == 0
   expect choose([sampled(900, 0.5), refuted(90, 0.6)], 0.0) == 0
+}
+
+test "out of patience, it takes the quickest sure move, unless that loses or another has paid more" {
+  (mean, losing_reward, best) = each((0.5, Reward(0.0), 1), (0.5, 0.5, 0), (0.6, 0.0, 0))
+  wait = MoveStats {
+    move: 1,
+    visits: 900,
+    mean_reward: mean,
+    bounds: Bounds { low: 0.5, high: 1.0 },
+  }
+
+  expect choose([wait, proven(1, 0.5)], losing_reward, is_out_of_patience: true) == best
 }

@@ -1,14 +1,15 @@
 // A game's current position, and the tree that has grown from it.
 import ./best_play { can_pay, sound_bounds_allow }
-import ./bounds { Bounds, is_outclassed, is_within, unproven }
+import ./bounds { Bounds, is_within, unproven }
 import ./chance { is_likeliest_outcome, is_probability_of }
 import ./game {
   BadAnswer, Game, RandomSource, Reward, after_move, awaits_chance, checked_player_count,
   has_bad_turn, is_legal_line, legal_moves,
 }
 import ./node { Node, line_goes_on }
+import ./patience { Patience }
 import ./playout { MoveLimit, Playout }
-import ./recommend { MoveStats, is_defensible, recommend }
+import ./recommend { MoveStats, is_defensible, may_pass_over, recommend }
 
 type Weight = F64 where it >= 0.0 and it.is_finite()
 
@@ -32,6 +33,7 @@ pub type Search<G: Game> {
   player_count: Size,
   options: Options,
   playout: Playout<G>,
+  patience: Patience,
 }
   claim every method {
     if (old self).is_valid() { @is_valid() }
@@ -63,7 +65,7 @@ pub fn Search.new(take position: G, options: Options = Options {}) -> Search<G> 
   player_count = checked_player_count(position)
   root = Node<G.Move>.for_position(position, player_count)
   playout = Playout.new(position, player_count, options.move_limit, options.unfinished_reward)
-  Search { position, root, player_count, options, playout }
+  Search { position, root, player_count, options, playout, patience: Patience.new(player_count) }
 }
 
 // Grows the tree by this many playouts, or until the position is solved. Call it again to search
@@ -73,7 +75,7 @@ pub fn Search.run(edit self, playouts: Size, edit source: any RandomSource) fail
     @root.visits == old @root.visits + playouts or @root.is_solved()
   }
 
-  claim identical(@position, old @position)
+  claim identical(@position, old @position) and identical(@patience, old @patience)
 
   // This is about the last playout, whether or not it failed. Any playout may be a run's last.
   claim if (old self).is_valid() and @options.move_limit is some(limit) { @playout.played <= limit }
@@ -109,8 +111,10 @@ pub fn Search.advance(edit self, move: G.Move) fails IllegalMove | BadAnswer {
   if not @root.has_move(move) { fail IllegalMove {} }
   var next = copy @position
   next.play(move)
+  patience = @patience.after_turn(@root, @options.losing_reward)
   @root.descend(move, next, @player_count)
   @position = next
+  @patience = patience
 }
 
 // Draws one of chance's outcomes by its probability, for self-play, or returns none if it isn't
@@ -153,13 +157,15 @@ pub fn Search.moves(self) -> List<MoveStats<G.Move>> {
   @root.move_stats()
 }
 
-// The move to play, or none if it's chance's turn or the game is over.
+// The move to play, or none if it's chance's turn or the game is over. A player who has put off a
+// sure reward for 50 turns goes and collects it, unless another move has paid more on average.
 pub fn Search.best_move(self) -> G.Move? {
   spec moves = @moves()
+  spec is_out_of_patience = @patience.has_run_out(@root)
 
   claim if result is some(move) {
     any stats in moves {
-      stats.move == move and is_defensible(stats, moves, @options.losing_reward)
+      stats.move == move and is_defensible(stats, moves, @options.losing_reward, is_out_of_patience)
     }
   } else {
     moves.is_empty() or @root.is_chance()
@@ -179,7 +185,7 @@ pub fn Search.best_move(self) -> G.Move? {
 
   claim if @is_valid() and result is some(move) {
     every other in legal {
-      not is_outclassed(@bounds_after(move), @bounds_after(other))
+      may_pass_over(@bounds_after(move), @bounds_after(other), loss, is_out_of_patience)
         and (@bounds_after(move).high > loss or @bounds_after(other).high <= loss)
     }
   }
@@ -191,7 +197,7 @@ pub fn Search.best_move(self) -> G.Move? {
     }
   }
 
-  @best_move_at(@root)
+  @best_move_at(@root, @patience)
 }
 
 // The play that the search expects: the best move, the best reply to it, and so on as far as the
@@ -205,10 +211,10 @@ pub fn Search.expected_line(self) -> List<G.Move> {
 
   claim if @is_valid() { is_legal_line(@position, result) }
 
-  var line = List<G.Move>(), node: read Node<G.Move> = @root
-  while (node.likeliest_outcome() else @best_move_at(node)) is some(move) {
+  var line = List<G.Move>(), node: read Node<G.Move> = @root, patience = @patience
+  while (node.likeliest_outcome() else @best_move_at(node, patience)) is some(move) {
     invariant if line.is_empty() {
-      identical(node, @root)
+      identical(node, @root) and identical(patience, @patience)
     } else if @root.is_chance() {
       @root.has_as_likeliest(line[0])
     } else {
@@ -219,18 +225,24 @@ pub fn Search.expected_line(self) -> List<G.Move> {
 
     proof line_goes_on(node, @position, line, move)
     line.push(move)
+    patience = patience.after_turn(node, @options.losing_reward)
     node = node.child(move) else break
   }
 
   line
 }
 
-fn Search.best_move_at(self, node: Node<G.Move>) -> G.Move? {
+fn Search.best_move_at(self, node: Node<G.Move>, patience: Patience) -> G.Move? {
   claim if result is some(move) { node.has_move(move) and not node.is_chance() }
   claim if result is some(move) {
     any stats in node.move_stats() {
       identical(stats.move, move)
-        and is_defensible(stats, node.move_stats(), @options.losing_reward)
+        and is_defensible(
+          stats,
+          node.move_stats(),
+          @options.losing_reward,
+          patience.has_run_out(node),
+        )
     }
   } else {
     node.move_stats().is_empty() or node.is_chance()
@@ -238,7 +250,12 @@ fn Search.best_move_at(self, node: Node<G.Move>) -> G.Move? {
 
   if node.turn() is some(:chance) { return none }
   moves = node.move_stats()
-  index = try recommend(moves, @options.losing_reward, move => node.moves_to_collect_after(move))
+  index = try recommend(
+    moves,
+    @options.losing_reward,
+    patience.has_run_out(node),
+    move => node.moves_to_collect_after(move),
+  )
   moves[index].move
 }
 

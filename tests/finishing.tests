@@ -1,6 +1,6 @@
 // Games in which a player can wait, or undo a move, played by the recommendations.
 import random
-import ../mcts { Bounds, Node, Options, Reward, Search }
+import ../mcts { Bounds, IllegalMove, Node, Options, Reward, Search }
 import ./charts { Chart, Tangle, Token }
 
 // Runs, takes the recommended move and advances, at every turn. Returns how many moves the game
@@ -81,6 +81,46 @@ test "at first, it goes on by a move that's sure of as much as stopping, and cou
   search = chart.searched(start, 100, each(1..=10))
   expect search.root.child(1)?.bounds(0) == Bounds { low: 0.5, high: 1.0 }
   expect search.best_move() == 1
+}
+
+test "each player puts off a sure reward for 50 turns of its own, and the expected line says so" {
+  // Player 1 can only wait.
+  chart = Chart { players: 2, places: [:turn(0, [2, 1]), :turn(1, [0]), :ending([0.9, 0.1])] }
+  var search = chart.search_from(0), rng = random.new(each(1..=10))
+  search.run(300, edit rng)
+  line = List.filled_by(101, played => if played % 2 == 0 and played < 100 { 1 } else { 0 })
+  for played, move in line {
+    expect search.expected_line() == line[played..] and search.best_move() == move
+    expect search.advance(7) fails IllegalMove {}
+    search.advance(move)
+  }
+}
+
+test "a player who has waited long for one reward has its patience back for a higher one" {
+  // Each of the first 100 turns offers 0.1, and going on leads to a free chance with 0.5 in hand.
+  var chart = Chart { players: 1 }
+  free_chance = chart.add_free_chance()
+  tenth = chart.add(:ending([0.1]))
+  var next = free_chance
+  for _ in 0..100 { next = chart.add(:turn(0, [tenth, next])) }
+
+  var search = chart.search_from(next), rng = random.new(each(1..=10))
+  for _ in 0..100 {
+    search.run(10, edit rng)
+    search.advance(1)
+  }
+
+  search.run(100, edit rng)
+  expect search.position.at == free_chance and search.best_move() == 1
+}
+
+test "a long way to a sure reward uses up no patience, if there's no other way" {
+  var chart = Chart { players: 1 }
+  var next = chart.add_free_chance()
+  loss = chart.add(:ending([0.0]))
+  for _ in 0..60 { next = chart.add(:turn(0, [loss, next])) }
+  search = chart.searched(next, 300, each(1..=10))
+  expect search.root.bounds(0).low == 0.5 and search.expected_line()[..61] == List.filled(61, 1)
 }
 
 // Whether a tree shows a player how to win in so many moves, whatever chance draws, and whichever
