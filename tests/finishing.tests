@@ -97,16 +97,18 @@ test "each player puts off a sure reward for 50 turns of its own, and the expect
 }
 
 test "a player who has waited long for one reward has its patience back for a higher one" {
-  // Each of the first 100 turns offers 0.1, and going on leads to a free chance with 0.5 in hand.
+  // Each of the first 200 turns offers 0.1, and going on leads to a free chance with 0.5 in hand.
+  // The searches are too short to see that before patience has run out.
   var chart = Chart { players: 1 }
   free_chance = chart.add_free_chance()
   tenth = chart.add(:ending([0.1]))
   var next = free_chance
-  for _ in 0..100 { next = chart.add(:turn(0, [tenth, next])) }
+  for _ in 0..200 { next = chart.add(:turn(0, [tenth, next])) }
 
   var search = chart.search_from(next), rng = random.new(each(1..=10))
-  for _ in 0..100 {
-    search.run(10, edit rng)
+  for turn in 0..200 {
+    search.run(4, edit rng)
+    if turn == 60 { expect search.best_move() == 0 }
     search.advance(1)
   }
 
