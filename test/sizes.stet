@@ -28,6 +28,24 @@ Corridor is Game {
   }
 }
 
+// One player may stop for a reward by any of the moves below `exits`, or wait and choose again.
+data Lobby { reward: Reward, exits: Int = 1, is_over: Bool = false }
+
+Lobby is Game {
+  Move = Int
+
+  fn player_count(self) -> Int { 2 }
+  fn player_to_move(self) -> Int { 0 }
+  fn win_decides_all(self) -> Bool { false }
+  fn reward(self, _player: Int) -> Reward { @reward }
+  fn play(edit self, move: Int) { @is_over = move < @exits }
+
+  fn add_legal_moves(self, edit moves: List<Int>) {
+    if @is_over { return }
+    for move in 0..=@exits { moves.push(move) }
+  }
+}
+
 fn check(holds: Bool, what: Str, start: MonotonicTime) {
   if not holds { panic("failed: {what}") }
   Console.print("{what}: {Clock.monotonic() - start}")
@@ -71,4 +89,19 @@ fn main() {
     Search.new(Corridor { length: Int.max_value(), width: 2 }, Options { move_limit: 100_000_000 })
   long.run(1, edit rng)
   check(long.root.mean_reward(0) == 0.5, "a playout of 100,000,000 moves", start)
+
+  start = Clock.monotonic()
+  var lobby = Search.new(Lobby { reward: 1.0 })
+  lobby.run(20_000, edit rng)
+  check(lobby.expected_line() == [0], "the quickest win, of ways up to 10,000 moves long", start)
+
+  start = Clock.monotonic()
+  lobby = Search.new(Lobby { reward: 0.9 })
+  lobby.run(20_000, edit rng)
+  check(lobby.expected_line().size == 51, "patience, in a tree that's 10,000 moves deep", start)
+
+  start = Clock.monotonic()
+  lobby = Search.new(Lobby { reward: 1.0, exits: 10_000 })
+  lobby.run(10_100, edit rng)
+  check(lobby.best_move() is some(0..10_000), "the quickest of 10,000 wins", start)
 }
