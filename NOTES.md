@@ -22,7 +22,7 @@
 - A draw takes one random number below the weights' total, and the outcomes share those numbers out in the order that the game lists them. A lone outcome takes no number, but its weight is still checked.
 - A playout that draws a solved outcome stops there, and counts for that outcome's expected rewards.
 - An outcome that's listed twice is refused when it's first drawn in the tree, as a move is when it's first tried.
-- The best move is the one that's sure to pay most, unless the most visited move that could pay more has a higher mean than that. So a proven win is always taken.
+- The best move is the one that's sure to pay most, unless the most visited move that could pay more has a mean that's higher than that by more than rounding. So a proven win is always taken.
 - In the fewest moves to a win or a sure reward, every player's moves count, and so do chance's. The other players are taken to pick the slowest move that isn't proven worse for them, and chance its slowest outcome.
 - A move whose mean is above its own ceiling doesn't count as the most visited, if the move that would take its place has a mean and a ceiling above that ceiling.
 - A move that's sure of a reward and could pay more is chosen over one that pays just that reward, whatever their visits and means, until the player's patience runs out. README.md gives that rule.

@@ -1,4 +1,5 @@
 # Reviews
+Each review describes the code at its own commit. The four bugs below have since been fixed, and README.md gives the limits that remain.
 
 ## 2027-01-07, at f5330a5
 Tried from a separate project that imports the package:
