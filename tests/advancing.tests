@@ -1,8 +1,9 @@
 // Keeping the tree from one turn to the next.
+import mcts { BadAnswer, Bounds, IllegalMove, Node, Options, Reward, Search }
 import random
-import ../mcts { BadAnswer, Bounds, IllegalMove, Node, Options, Reward, Search }
 import ./games { Nim }
-import ./model { Maze, Script, delayed }
+import ./helpers/scripts { Script, delayed, ending, turn }
+import ./model { Maze }
 
 type Take = Int where 1 <= it <= 3
 
@@ -49,7 +50,7 @@ test "the expected line is what the search would go on to play" (maze: Maze, see
 }
 
 // Move 0 is soon proven to pay 0.4. Move 1 pays less, but that takes long to prove.
-fn narrow_loss_or_rout() -> Script { :turn(0, [:ending([0.4]), delayed(60, :ending([0.1]))]) }
+fn narrow_loss_or_rout() -> Script { turn(0, [ending([0.4]), delayed(60, ending([0.1]))]) }
 
 test "what counts as a loss stays the same from turn to turn" {
   (losing_reward, best) = each((Reward(0.0), 0), (Reward(0.4), 1))
@@ -97,10 +98,10 @@ test "a win is compared with those from earlier turns" (seed: u8) {
       }
     })
 
-    delayed(9, :ending(rewards))
+    delayed(9, ending(rewards))
   })
 
-  var search = Search.new(Script.turn(0, wins.list())), rng = random.new(seed)
+  var search = Search.new(turn(0, wins.list())), rng = random.new(seed)
   search.run(1, edit rng)
   search.advance(if search.root.child(0) is none { 0 } else { 1 })
   expect search.run(1, edit rng) fails BadAnswer.wins_differ(winner)

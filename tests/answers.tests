@@ -1,8 +1,9 @@
 // The recommended move, the visit counts and the expected line.
+import mcts { Bounds, Game, MoveStats, Node, Reward, Search }
 import random
-import ../mcts { Bounds, MoveStats, Node, Reward, Search }
 import ./games { Nim }
-import ./model { Maze, Script, Spot, delayed }
+import ./helpers/scripts { delayed, ending, turn }
+import ./model { Maze, Spot }
 
 test "it finds the winning move in Nim" (seed: u8) {
   stones = each(5, 6, 7, 9, 10, 11)
@@ -34,27 +35,27 @@ test "a move's mean reward is that of the player who makes it" {
 test "with equal visits, each player is recommended the move that has paid it most" {
   mover = each(0..4)
   favors = List.filled_by(4, favorite => {
-    delayed(9, :ending(List.filled_by(4, player => if player == favorite { 0.75 } else { 0.25 })))
+    delayed(9, ending(List.filled_by(4, player => if player == favorite { 0.75 } else { 0.25 })))
   })
 
-  var search = Search.new(Script.turn(mover, favors)), rng = random.new(1)
+  var search = Search.new(turn(mover, favors)), rng = random.new(1)
   search.run(4, edit rng)
   expect search.best_move() == mover
 }
 
 test "unless the options say otherwise, only a reward of 0 is a loss" {
   (reward, best) = each((Reward(0.0), 1), (Reward(1e-9), 0))
-  var search = Search.new(Script.turn(0, [:ending([reward]), delayed(60, :ending([0.0]))]))
+  var search = Search.new(turn(0, [ending([reward]), delayed(60, ending([0.0]))]))
   var rng = random.new(1)
   search.run(10, edit rng)
   expect search.best_move() == best
 }
 
 test "it doesn't settle for a reward that another move is sure of, and may beat" (seed: u8) {
-  draw = Script.ending([0.5, 0.5])
-  loss = Script.ending([0.0, 1.0])
-  hidden_win = delayed(60, :turn(0, List.filled(40, loss) + [:ending([1.0, 0.0])]))
-  var search = Search.new(Script.turn(0, [delayed(9, draw), :turn(0, [draw, loss, hidden_win])]))
+  tie = ending([0.5, 0.5])
+  loss = ending([0.0, 1.0])
+  hidden_win = delayed(60, turn(0, List.filled(40, loss) + [ending([1.0, 0.0])]))
+  var search = Search.new(turn(0, [delayed(9, tie), turn(0, [tie, loss, hidden_win])]))
   var rng = random.new(seed)
   while search.root.child(0)?.is_solved() != true { search.run(1, edit rng) }
   while search.root.child(1)?.bounds(0).low != 0.5 { search.run(1, edit rng) }

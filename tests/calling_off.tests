@@ -1,8 +1,8 @@
 // Small games that run into the move limit, whose answers are known.
+import mcts { BadAnswer, Bounds, Game, MoveLimit, Node, Options, Reward, Search }
 import random
-import ../mcts { BadAnswer, Bounds, Game, MoveLimit, Node, Options, Reward, Search }
 import ./games { Noting }
-import ./model { Script, delayed }
+import ./helpers/scripts { Script, delayed, draw, ending, turn }
 
 fn expect_mean(node: read Node<Int>?, player: Int, expected: F64) {
   expect node?.mean_reward(player) is some(mean) and (mean - expected).abs() <= 1e-12
@@ -56,7 +56,7 @@ test "a game that never ends is called off, and pays the unfinished reward" (see
 }
 
 fn ten_forced_moves(move_limit: MoveLimit) -> Search<Script> {
-  Search.new(delayed(10, :ending([0.9])), Options { move_limit })
+  Search.new(delayed(10, ending([0.9])), Options { move_limit })
 }
 
 test "a game that ends on the last move allowed pays its own rewards" {
@@ -95,7 +95,7 @@ test "a tree that has grown to the limit proves nothing there, and grows on afte
 }
 
 fn tosses(count: Int) -> Script {
-  if count == 0 { :ending([1.0]) } else { :draw(List.filled(2, (1, tosses(count - 1)))) }
+  if count == 0 { ending([1.0]) } else { draw(List.filled(2, (1, tosses(count - 1)))) }
 }
 
 test "chance's outcomes count as moves, and no random number is taken past the limit" {
@@ -134,12 +134,12 @@ test "an unfinished reward of 1 isn't compared with the game's wins" (seed: u8) 
 }
 
 test "a bad turn where the game is called off isn't refused until it's needed" {
-  (turn, refusal) = each(
-    (Script.turn(7, [:ending([1.0])]), BadAnswer.player_to_move(7)),
-    (Script.draw([(0, :ending([1.0]))]), BadAnswer.outcome_weight(0)),
+  (bad_turn, refusal) = each(
+    (turn(7, [ending([1.0])]), BadAnswer.player_to_move(7)),
+    (draw([(0, ending([1.0]))]), BadAnswer.outcome_weight(0)),
   )
 
-  var search = Search.new(delayed(2, turn), Options { move_limit: 2 }), rng = random.new(1)
+  var search = Search.new(delayed(2, bad_turn), Options { move_limit: 2 }), rng = random.new(1)
   search.run(10, edit rng)
   search.advance(0)
   expect search.run(1, edit rng) fails refusal

@@ -1,8 +1,9 @@
 // What's marked as certain, compared with a search of the whole game.
+import mcts { BadAnswer, Bounds, Game, Node, Options, Reward, Search }
 import random
-import ../mcts { BadAnswer, Bounds, Node, Options, Reward, Search }
 import ./games { Nim }
-import ./model { Maze, Script, Spot, delayed }
+import ./helpers/scripts { delayed, ending, turn }
+import ./model { Maze, Spot }
 
 fn expect_bounds_hold(node: Node<Int>, spot: Spot) {
   for outcome in spot.outcomes() {
@@ -86,14 +87,10 @@ test "every node's bounds say all that its moves prove, after each playout" (maz
 test "a position isn't solved while any one player's reward is in doubt, however little" {
   doubted = each(1..9)
   endings = [0.5, 0.5000001].map(reward => {
-    Script.ending(List.filled_by(9, player => if player == doubted {
-      Reward(reward)
-    } else {
-      0.25
-    }))
+    ending(List.filled_by(9, player => if player == doubted { Reward(reward) } else { 0.25 }))
   })
 
-  var search = Search.new(Script.turn(0, endings)), rng = random.new(1)
+  var search = Search.new(turn(0, endings)), rng = random.new(1)
   search.run(10, edit rng)
   expect search.root.bounds(doubted) == Bounds { low: 0.5, high: 0.5000001 }
   expect search.root.mean_reward(doubted) is some(mean) and 0.5 < mean < 0.5000001
@@ -109,12 +106,12 @@ test "a small game is solved, and the search then stops" {
 }
 
 test "a finished game is solved from the start" {
-  search = Search.new(Script.ending([0.25, 1.0]))
+  search = Search.new(ending([0.25, 1.0]))
   expect search.root.is_solved() and search.root.bounds(0) == Bounds.exactly(0.25)
 }
 
 test "when a loser picks the winner, only its own loss is certain" {
-  game = Script.turn(2, [:ending([1.0, 0.0, 0.0]), :ending([0.0, 1.0, 0.0])])
+  game = turn(2, [ending([1.0, 0.0, 0.0]), ending([0.0, 1.0, 0.0])])
   var search = Search.new(game), rng = random.new(1)
   search.run(100, edit rng)
   expect search.root.bounds(2) == Bounds.exactly(0.0)
@@ -148,8 +145,8 @@ test "with enough playouts, a reward that no tie can change is proven" (maze: Ma
 }
 
 test "an opponent with a draw in hand doesn't seem to lose" (seed: u8) {
-  reply = Script.turn(1, [:ending([0.5, 0.5]), delayed(60, :ending([1.0, 0.0]))])
-  var search = Search.new(Script.turn(0, [reply])), rng = random.new(seed)
+  reply = turn(1, [ending([0.5, 0.5]), delayed(60, ending([1.0, 0.0]))])
+  var search = Search.new(turn(0, [reply])), rng = random.new(seed)
   search.run(50, edit rng)
   expect search.root.child(0)?.child(0)?.visits == 1
 
@@ -181,15 +178,15 @@ test "a move that's proven to lose is only recommended if all are" (maze: Maze, 
 }
 
 test "one winning move solves a position, however deep the others go" (seed: u8) {
-  long_way = delayed(60, :ending([0.0, 1.0]))
-  game = Script.turn(0, [long_way, :ending([1.0, 0.0]), long_way])
+  long_way = delayed(60, ending([0.0, 1.0]))
+  game = turn(0, [long_way, ending([1.0, 0.0]), long_way])
   var search = Search.new(game), rng = random.new(seed)
   search.run(3, edit rng)
   expect search.root.is_solved() and search.best_move() == 1
 }
 
 test "a reward that's just short of a win decides nothing" (seed: u8) {
-  game = Script.turn(0, [:ending([0.999, 0.0]), delayed(9, :ending([1.0, 0.0]))])
+  game = turn(0, [ending([0.999, 0.0]), delayed(9, ending([1.0, 0.0]))])
   var search = Search.new(game), rng = random.new(seed)
   search.run(2, edit rng)
   expect search.root.bounds(0) == Bounds { low: 0.999, high: 1.0 }
@@ -198,9 +195,9 @@ test "a reward that's just short of a win decides nothing" (seed: u8) {
 }
 
 test "a move that lets an opponent win is proven to lose, though most playouts win" (seed: u8) {
-  blunder = delayed(60, :ending([1.0, 0.0]))
-  trap = Script.turn(1, List.filled(9, blunder) + [:ending([0.0, 1.0])])
-  var search = Search.new(Script.turn(0, [trap, delayed(60, :ending([0.1, 0.9]))]))
+  blunder = delayed(60, ending([1.0, 0.0]))
+  trap = turn(1, List.filled(9, blunder) + [ending([0.0, 1.0])])
+  var search = Search.new(turn(0, [trap, delayed(60, ending([0.1, 0.9]))]))
   var rng = random.new(seed)
   search.run(30, edit rng)
   expect search.root.child(0)?.bounds(0) == Bounds.exactly(0.0)
@@ -208,8 +205,7 @@ test "a move that lets an opponent win is proven to lose, though most playouts w
 }
 
 test "a game that wrongly says that a win decides all is refused" (seed: u8) {
-  game =
-    Script.turn(0, [delayed(9, :ending([1.0, 0.5, 0.0])), delayed(9, :ending([1.0, 0.0, 0.5]))])
+  game = turn(0, [delayed(9, ending([1.0, 0.5, 0.0])), delayed(9, ending([1.0, 0.0, 0.5]))])
   var search = Search.new(game), rng = random.new(seed)
   search.run(1, edit rng)
   expect search.run(1, edit rng) fails BadAnswer.wins_differ(0)
@@ -224,7 +220,7 @@ test "two endings are refused just when they share a winner and pay differently"
   if halves.is_empty() { return }
   first = halves.map(pair => Reward(F64(pair.0) / 2.0))
   second = halves.map(pair => Reward(F64(pair.1) / 2.0))
-  game = Script.turn(0, [delayed(9, :ending(first)), delayed(9, :ending(second))])
+  game = turn(0, [delayed(9, ending(first)), delayed(9, ending(second))])
   var search = Search.new(game), rng = random.new(1)
   search.run(1, edit rng)
   if first != second and halves.find((2, 2)) is some(winner) {

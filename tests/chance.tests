@@ -1,19 +1,19 @@
 // Small games of chance, whose answers are known.
+import mcts { Bounds, Game, IllegalMove, Node, RandomSource, Reward, Search, Turn }
 import random
-import ../mcts { Bounds, Game, IllegalMove, Node, RandomSource, Reward, Search, Turn }
 import ./games { Stuck }
-import ./model { Script, delayed }
+import ./helpers/scripts { Script, delayed, draw, ending, turn }
 
 fn expect_bounds(node: Node<Int>, player: Int, low: F64, high: F64) {
   bounds = node.bounds(player)
   expect (bounds.low - low).abs() <= 1e-12 and (bounds.high - high).abs() <= 1e-12
 }
 
-fn die(faces: [Reward]) -> Script { :draw(faces.map(reward => (1, Script.ending([reward])))) }
+fn die(faces: [Reward]) -> Script { draw(faces.map(reward => (1, ending([reward])))) }
 
 test "a die is weighed against a sure reward" (seed: u8) {
   (sure, value, best) = each((Reward(0.6), 0.6, 0), (Reward(0.3), 1.0 / 3.0, 1))
-  game = Script.turn(0, [:ending([sure]), die([0.0, 0.0, 0.0, 0.0, 1.0, 1.0])])
+  game = turn(0, [ending([sure]), die([0.0, 0.0, 0.0, 0.0, 1.0, 1.0])])
   var search = Search.new(game), rng = random.new(seed)
   search.run(1000, edit rng)
   expect search.root.is_solved() and search.best_move() == best
@@ -83,11 +83,11 @@ test "a throw is solved once all its outcomes are" (seed: u8) {
 }
 
 fn almost_sure_win(otherwise: Script) -> Script {
-  :draw([(1, otherwise), (999_999_999, :ending([1.0]))])
+  draw([(1, otherwise), (999_999_999, ending([1.0]))])
 }
 
 test "a thousand wins don't prove a win" {
-  var search = Search.new(almost_sure_win(:ending([0.0]))), rng = random.new(1)
+  var search = Search.new(almost_sure_win(ending([0.0]))), rng = random.new(1)
   search.run(1000, edit rng)
   expect search.root.visits == 1000 and search.root.mean_reward(0) == 1.0
   expect_bounds(search.root, 0, 0.999999999, 1.0)
@@ -102,7 +102,7 @@ Listed is RandomSource {
 }
 
 test "a loss that's too unlikely for a float still keeps the value below 1" {
-  var search = Search.new(almost_sure_win(almost_sure_win(:ending([0.0]))))
+  var search = Search.new(almost_sure_win(almost_sure_win(ending([0.0]))))
   var source = Listed { numbers: [1, 0, 1, 0, 1, 0, 0] }
   search.run(3, edit source)
   expect search.root.bounds(0).low < 1.0 and not search.root.is_solved()
@@ -128,7 +128,7 @@ test "a solved value is the same to the last digit, whatever was drawn" (seed: u
 
 // Player 0 gets one of these rewards at random, and player 1 gets the same whichever it is.
 fn die_with_side_payment(faces: [Reward], side_payment: Reward) -> Script {
-  :draw(faces.map(reward => (1, Script.ending([reward, side_payment]))))
+  draw(faces.map(reward => (1, ending([reward, side_payment]))))
 }
 
 test "rounding can break a tie, and the other players' bounds follow the move that it favors" (
@@ -137,15 +137,15 @@ test "rounding can break a tie, and the other players' bounds follow the move th
   // Added up in these two orders, the same faces differ in the last digit.
   rising = die_with_side_payment([0.1, 0.2, 0.3], 0.0)
   falling = die_with_side_payment([0.3, 0.2, 0.1], 0.5)
-  var search = Search.new(Script.turn(0, [falling, rising])), rng = random.new(seed)
+  var search = Search.new(turn(0, [falling, rising])), rng = random.new(seed)
   search.run(1000, edit rng)
   expect search.best_move() == 1 and search.root.bounds(1) == Bounds.exactly(0.0)
   expect_bounds(search.root, 0, 0.2, 0.2)
 }
 
 test "an untried outcome that's too unlikely to show in a float doesn't keep a position unsolved" {
-  half = Script.ending([0.5])
-  game = Script.draw([(1, :draw([(1, :ending([0.0])), (999_999_999, half)])), (999_999_999, half)])
+  half = ending([0.5])
+  game = draw([(1, draw([(1, ending([0.0])), (999_999_999, half)])), (999_999_999, half)])
   var search = Search.new(game), source = Listed { numbers: [1, 0, 1, 0, 1] }
   search.run(3, edit source)
   expect search.root.is_solved() and search.root.bounds(0) == Bounds.exactly(0.5)
@@ -201,7 +201,7 @@ test "advancing by an outcome keeps its tree, and one that isn't listed is illeg
 }
 
 test "a playout counts for what was drawn, though a solved outcome pays more" {
-  game = Script.draw([(1, :ending([0.5])), (1, delayed(9, :ending([0.0]))), (2, :ending([0.75]))])
+  game = draw([(1, ending([0.5])), (1, delayed(9, ending([0.0]))), (2, ending([0.75]))])
   var search = Search.new(game), source = Listed { numbers: [0, 2, 1, 1] }
 
   // The floor here is then 0.5, which is just what the first outcome pays.
@@ -210,8 +210,8 @@ test "a playout counts for what was drawn, though a solved outcome pays more" {
 }
 
 fn coin_or_split() -> Script {
-  coin = Script.draw([(1, :ending([1.0, 0.0, 0.0])), (1, :ending([0.0, 0.0, 1.0]))])
-  :turn(0, [:ending([0.5, 0.5, 0.0]), coin])
+  coin = draw([(1, ending([1.0, 0.0, 0.0])), (1, ending([0.0, 0.0, 1.0]))])
+  turn(0, [ending([0.5, 0.5, 0.0]), coin])
 }
 
 test "a tie between a coin and a sure reward leaves the other players in doubt" (seed: u8) {
@@ -227,8 +227,8 @@ test "a tie between a coin and a sure reward leaves the other players in doubt" 
 }
 
 test "the expected line passes through chance by the likeliest outcome, however few visits it has" {
-  reply = Script.turn(0, [:ending([0.25]), :ending([0.75])])
-  luck = Script.draw([(1, :ending([0.0])), (3, reply), (3, :ending([0.5]))])
+  reply = turn(0, [ending([0.25]), ending([0.75])])
+  luck = draw([(1, ending([0.0])), (3, reply), (3, ending([0.5]))])
   var search = Search.new(delayed(1, luck)), third = Stuck { number: 6 }, rng = random.new(1)
   search.run(1, edit third)
   expect search.expected_line() == [0]

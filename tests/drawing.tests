@@ -1,14 +1,14 @@
 // How chance's outcomes are drawn, and which weights are refused.
+import mcts { BadAnswer, Reward, Search }
 import random
-import ../mcts { BadAnswer, Reward, Search }
 import ./games { Noting, Stuck }
-import ./model { Script, delayed }
+import ./helpers/scripts { Script, delayed, draw, ending }
 
 type SmallWeight = Int where 1 <= it <= 5
 
 // Outcome n ends the game and pays n / 8.
 fn lottery(weights: [Int]) -> Script {
-  :draw(List.filled_by(weights.size, n => (weights[n], :ending([Reward(F64(n) / 8.0)]))))
+  draw(List.filled_by(weights.size, n => (weights[n], ending([Reward(F64(n) / 8.0)]))))
 }
 
 // From two to six weights.
@@ -43,10 +43,10 @@ test "in the tree, a random number draws the same outcome, whether it's untried,
 ) {
   weights = several(first, more)
   outcomes = List.filled_by(weights.size, n => {
-    (weights[n], delayed(if n % 2 == 0 { 0 } else { 30 }, :ending([Reward(F64(n) / 8.0)])))
+    (weights[n], delayed(if n % 2 == 0 { 0 } else { 30 }, ending([Reward(F64(n) / 8.0)])))
   })
 
-  var search = Search.new(Script.draw(outcomes)), rng = random.new(seed)
+  var search = Search.new(draw(outcomes)), rng = random.new(seed)
   for _ in 0..12 {
     for number, outcome in shares(weights) {
       var next = copy search, source = Noting { number }, for_self_play = Stuck { number }
@@ -61,7 +61,7 @@ test "in the tree, a random number draws the same outcome, whether it's untried,
 }
 
 test "nothing is drawn for self-play unless it's chance's turn" {
-  search = Search.new(each(delayed(1, lottery([1, 1])), Script.ending([0.5])))
+  search = Search.new(each(delayed(1, lottery([1, 1])), ending([0.5])))
   var source = Noting { number: 0 }
   expect search.draw_outcome(edit source) is none and source.counts.is_empty()
   expect search.moves().all(stats => stats.probability is none)

@@ -1,11 +1,13 @@
 // Games in which a player can wait, or undo a move, played by the recommendations.
+import mcts { Bounds, Game, IllegalMove, Node, Options, Reward, Search }
 import random
-import ../mcts { Bounds, IllegalMove, Node, Options, Reward, Search }
-import ./charts { Chart, Tangle, Token }
+import ./helpers/scripts { Script, circling, ending, go_to, long_game, turn }
+import ./helpers/searching { searched }
+import ./helpers/tangles { Tangle }
 
 // Runs, takes the recommended move and advances, at every turn. Returns how many moves the game
 // took, or none if it was still going after `most`.
-fn moves_to_finish(take search: Search<Token>, playouts: Size, seed: Int, most: Int) -> Int? {
+fn moves_to_finish(take search: Search<Script>, playouts: Size, seed: Int, most: Int) -> Int? {
   var rng = random.new(seed)
   for played in 0..=most {
     search.run(playouts, edit rng)
@@ -16,77 +18,62 @@ fn moves_to_finish(take search: Search<Token>, playouts: Size, seed: Int, most: 
 }
 
 test "a player who can win in one move does, though waiting is a proven win too" {
-  chart = Chart {
-    players: 2,
-    win_decides_all: false,
-    places: [:turn(0, [2, 1]), :turn(1, [0]), :ending([1.0, 0.0])],
-  }
-
+  game = circling([turn(0, [ending([1.0, 0.0]), turn(1, [go_to(0)])])]).without_deciding_wins()
   (options, playouts) = each((Options { move_limit: 200 }, 100), (Options {}, 10))
-  expect moves_to_finish(chart.search_from(0, options), playouts, each(1..=10), 200) == 1
+  expect moves_to_finish(Search.new(game, options), playouts, each(1..=10), 200) == 1
 }
 
 const puzzle = Options { move_limit: 20, unfinished_reward: 0.0 }
 
-// A square room. Place 0 is one corner, and the only ending is in the opposite one.
-fn room(side: Int, reward: Reward) -> Chart {
-  var chart = Chart { players: 1 }
-  for square in 0..side * side - 1 {
-    var next = List<Int>()
-    if square % side > 0 { next.push(square - 1) }
-    if square % side < side - 1 { next.push(square + 1) }
-    if square / side > 0 { next.push(square - side) }
-    if square / side < side - 1 { next.push(square + side) }
-    _ = chart.add(:turn(0, next))
-  }
+// A square room. It starts in one corner, and the only ending is in the opposite one.
+fn room(side: Int, reward: Reward) -> Script {
+  squares = List.filled_by(side * side - 1, square => {
+    var next = List<Script>()
+    if square % side > 0 { next.push(go_to(square - 1)) }
+    if square % side < side - 1 { next.push(go_to(square + 1)) }
+    if square / side > 0 { next.push(go_to(square - side)) }
+    if square / side < side - 1 { next.push(go_to(square + side)) }
+    turn(0, next)
+  })
 
-  _ = chart.add(:ending([reward]))
-  chart
+  circling(squares + [ending([reward])])
 }
 
 test "it leaves a room whose exit pays 0.9" {
   set_time_limit(120s)
   (side, options) = each((2, puzzle), (3, puzzle), (3, Options {}))
-  expect moves_to_finish(room(side, 0.9).search_from(0, options), 1000, each(1..=10), 200)
-    is not none
+  expect moves_to_finish(Search.new(room(side, 0.9), options), 1000, each(1..=10), 200) is not none
 }
 
 test "it goes straight to an exit that pays 1" {
   (side, options, moves) = each((2, puzzle, 2), (3, puzzle, 4), (3, Options {}, 4))
-  expect moves_to_finish(room(side, 1.0).search_from(0, options), 1000, each(1..=10), 200) == moves
+  expect moves_to_finish(Search.new(room(side, 1.0), options), 1000, each(1..=10), 200) == moves
 }
 
 // Move 0 stops, and move 1 waits to choose again.
-fn stop_or_wait(reward: Reward) -> Chart {
-  Chart { players: 1, places: [:turn(0, [1, 0]), :ending([reward])] }
-}
+fn stop_or_wait(reward: Reward) -> Script { circling([turn(0, [ending([reward]), go_to(0)])]) }
 
 test "it stops waiting for 0.9, but never for a loss" {
   seed = each(1..=10)
-  expect moves_to_finish(stop_or_wait(0.9).search_from(0, puzzle), 100, seed, 200) is not none
-  expect moves_to_finish(stop_or_wait(0.0).search_from(0, puzzle), 100, seed, 300) is none
+  expect moves_to_finish(Search.new(stop_or_wait(0.9), puzzle), 100, seed, 200) is not none
+  expect moves_to_finish(Search.new(stop_or_wait(0.0), puzzle), 100, seed, 300) is none
 }
 
 // Move 0 takes 0.5. After move 1 the player may still take it, or start a long game that pays 0.
-fn Chart.add_free_chance(edit self) -> Int {
-  half = @add(:ending([0.5]))
-  long_game = @add_long_game([0.0])
-  go_on = @add(:turn(0, [half, long_game]))
-  @add(:turn(0, [half, go_on]))
+fn free_chance() -> Script {
+  turn(0, [ending([0.5]), turn(0, [ending([0.5]), long_game([0.0])])])
 }
 
 test "at first, it goes on by a move that's sure of as much as stopping, and could pay more" {
-  var chart = Chart { players: 1 }
-  start = chart.add_free_chance()
-  search = chart.searched(start, 100, each(1..=10))
+  search = searched(free_chance(), 100, each(1..=10))
   expect search.root.child(1)?.bounds(0) == Bounds { low: 0.5, high: 1.0 }
   expect search.best_move() == 1
 }
 
 test "each player puts off a sure reward for 50 turns of its own, and the expected line says so" {
   // Player 1 can only wait.
-  chart = Chart { players: 2, places: [:turn(0, [2, 1]), :turn(1, [0]), :ending([0.9, 0.1])] }
-  var search = chart.search_from(0), rng = random.new(each(1..=10))
+  game = circling([turn(0, [ending([0.9, 0.1]), turn(1, [go_to(0)])])])
+  var search = Search.new(game), rng = random.new(each(1..=10))
   search.run(300, edit rng)
   line = List.filled_by(101, played => if played % 2 == 0 and played < 100 { 1 } else { 0 })
   for played, move in line {
@@ -99,29 +86,24 @@ test "each player puts off a sure reward for 50 turns of its own, and the expect
 test "a player who has waited long for one reward has its patience back for a higher one" {
   // Each of the first 200 turns offers 0.1, and going on leads to a free chance with 0.5 in hand.
   // The searches are too short to see that before patience has run out.
-  var chart = Chart { players: 1 }
-  free_chance = chart.add_free_chance()
-  tenth = chart.add(:ending([0.1]))
-  var next = free_chance
-  for _ in 0..200 { next = chart.add(:turn(0, [tenth, next])) }
+  var game = free_chance()
+  for _ in 0..200 { game = turn(0, [ending([0.1]), game]) }
 
-  var search = chart.search_from(next), rng = random.new(each(1..=10))
-  for turn in 0..200 {
+  var search = Search.new(game), rng = random.new(each(1..=10))
+  for played in 0..200 {
     search.run(4, edit rng)
-    if turn == 60 { expect search.best_move() == 0 }
+    if played == 60 { expect search.best_move() == 0 }
     search.advance(1)
   }
 
   search.run(100, edit rng)
-  expect search.position.at == free_chance and search.best_move() == 1
+  expect search.root.child(0)?.bounds(0) == Bounds.exactly(0.5) and search.best_move() == 1
 }
 
 test "a long way to a sure reward uses up no patience, if there's no other way" {
-  var chart = Chart { players: 1 }
-  var next = chart.add_free_chance()
-  loss = chart.add(:ending([0.0]))
-  for _ in 0..60 { next = chart.add(:turn(0, [loss, next])) }
-  search = chart.searched(next, 300, each(1..=10))
+  var game = free_chance()
+  for _ in 0..60 { game = turn(0, [ending([0.0]), game]) }
+  search = searched(game, 300, each(1..=10))
   expect search.root.bounds(0).low == 0.5 and search.expected_line()[..61] == List.filled(61, 1)
 }
 
@@ -140,7 +122,7 @@ fn wins_within(node: read Node<Int>?, player: Int, moves: Int) -> Bool {
 }
 
 test "no move is proven to win in fewer moves than the recommended one" (tangle: Tangle, seed: u8) {
-  var search = tangle.chart(1.0).search_from(0, Options { move_limit: 8 }), rng = random.new(seed)
+  var search = Search.new(tangle.start(1.0), Options { move_limit: 8 }), rng = random.new(seed)
   for _ in 0..10 {
     search.run(rng.below(60), edit rng)
     if search.root.turn() is some(:player(mover)) {
@@ -158,7 +140,7 @@ test "no move is proven to win in fewer moves than the recommended one" (tangle:
 
 // Player 0 follows the recommendations. So do the others, or else they make any move that isn't
 // proven worse for them, and may well be putting off the end.
-fn next_move(search: Search<Token>, all_follow: Bool, edit rng: random.Rng) -> Int? {
+fn next_move(search: Search<Script>, all_follow: Bool, edit rng: random.Rng) -> Int? {
   some(:player(mover)) = search.root.turn() else return search.draw_outcome(edit rng)
   if mover == 0 or all_follow { return search.best_move() }
   rng.choice(
@@ -173,7 +155,7 @@ test "once a player is sure of the most that a game pays, it collects that" (
   top = each(Reward(0.3), Reward(0.9), Reward(1.0))
   options = Options { move_limit: 8, unfinished_reward: each(Reward(0.0), top) }
   all_follow = each(true, false)
-  var search = tangle.chart(top).search_from(0, options), rng = random.new(seed), was_sure = false
+  var search = Search.new(tangle.start(top), options), rng = random.new(seed), was_sure = false
   for played in 0..500 {
     search.run(rng.below(30), edit rng)
     was_sure = was_sure or search.root.bounds(0).low == top

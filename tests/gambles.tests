@@ -1,6 +1,6 @@
 // Random games with chance in them, compared with a slow, plain account of the rules.
+import mcts { Bounds, Game, Node, Reward, Search, Turn }
 import random
-import ../mcts { Bounds, Game, Node, Reward, Search, Turn }
 import ./model { Maze, Spot }
 
 // A maze in which half the turns are chance's, so it may come first, last or several times running.

@@ -1,5 +1,5 @@
 // Small games and random sources for the tests to share.
-import ../mcts { Game, RandomSource, Reward }
+import mcts { Game, RandomSource, Reward }
 
 // Players take turns to remove one to three stones, and whoever takes the last one wins. With two
 // players, the one who faces a multiple of four loses.

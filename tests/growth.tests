@@ -1,8 +1,8 @@
 // How playouts are counted, and where they go.
+import mcts { BadAnswer, Game, Node, Options, RandomSource, Reward, Search }
 import random
-import ../mcts { BadAnswer, Game, Node, Options, RandomSource, Reward, Search }
 import ./games { Nim, Noting, Stuck }
-import ./model { Script, delayed }
+import ./helpers/scripts { Script, delayed, ending, turn }
 
 // Checks the counts of a Nim tree's nodes, from the top down.
 fn expect_visits_add_up(node: Node<Int>) {
@@ -35,7 +35,7 @@ test "every move is tried before any is tried twice" (seed: u8) {
 
 // Move n ends the game and pays n / 8.
 fn five_endings() -> Script {
-  :turn(0, List.filled_by(5, n => :ending([Reward(F64(n) / 8.0)])))
+  turn(0, List.filled_by(5, n => ending([Reward(F64(n) / 8.0)])))
 }
 
 test "each untried move is as likely as the others to be tried next" {
@@ -126,8 +126,8 @@ Relay is RandomSource {
 
 test "the same random numbers play the same game, however many moves there are" (seed: u8) {
   width = each(2, 9, 40)
-  replies = Script.turn(1, List.filled_by(width, n => :ending([Reward(F64(n % 5) / 8.0), 0.5])))
-  game = Script.turn(0, List.filled(width, replies))
+  replies = turn(1, List.filled_by(width, n => ending([Reward(F64(n % 5) / 8.0), 0.5])))
+  game = turn(0, List.filled(width, replies))
   var direct = Search.new(game), relayed = Search.new(game)
   var rng = random.new(seed), relay = Relay { rng: random.new(seed) }
   loop {

@@ -1,6 +1,6 @@
 // Random games under a move limit, watched one playout at a time.
+import mcts { Game, Node, Options, Reward, Search }
 import random
-import ../mcts { Game, Node, Options, Reward, Search }
 import ./gambles { Gamble, best_play }
 import ./model { Depth, Maze }
 

@@ -1,6 +1,6 @@
 // Random game trees, and a slow, plain way to work out what best play gives in them.
+import mcts { Game, Reward }
 import random
-import ../mcts { Game, Reward }
 
 pub type Players = Int where 1 <= it <= 4
 pub type Depth = Int where 1 <= it <= 4
@@ -83,62 +83,4 @@ pub fn Spot.outcomes(self) -> List<List<F64>> {
   }
 
   possible
-}
-
-// A game that's written out in full. A move is a position in a turn's list, or in a draw's list of
-// weights and what follows them.
-pub type Script = ending(List<Reward>) | turn(Int, List<Script>) | draw(List<(Int, Script)>)
-
-// A line of forced moves, which takes that many playouts to solve.
-pub fn delayed(moves: Int, ending: Script) -> Script {
-  if moves == 0 { ending } else { :turn(0, [delayed(moves - 1, ending)]) }
-}
-
-pub Script is Game {
-  Move = Int
-
-  fn player_count(self) -> Int {
-    match self {
-      :ending(rewards) => rewards.size
-      :turn(_, next) => next[0].player_count()
-      :draw(outcomes) => outcomes[0].1.player_count()
-    }
-  }
-
-  fn win_decides_all(self) -> Bool { true }
-
-  fn player_to_move(self) -> Int {
-    :turn(player, _) = self else panic("it's no player's turn")
-    player
-  }
-
-  fn is_chance_turn(self) -> Bool {
-    if self is :ending(_) { panic("the game is over") }
-    self is :draw(_)
-  }
-
-  fn outcome_weight(self, outcome: Int) -> Int {
-    :draw(outcomes) = self else panic("it isn't chance's turn")
-    outcomes[outcome].0
-  }
-
-  fn add_legal_moves(self, edit moves: List<Int>) {
-    if self is :turn(_, next) { moves.append(List.filled_by(next.size, move => move)) }
-    if self is :draw(outcomes) { moves.append(List.filled_by(outcomes.size, move => move)) }
-  }
-
-  fn play(edit self, move: Int) {
-    chosen = match self {
-      :ending(_) => panic("the game is over")
-      :turn(_, next) => copy next[move]
-      :draw(outcomes) => copy outcomes[move].1
-    }
-
-    self = chosen
-  }
-
-  fn reward(self, player: Int) -> Reward {
-    :ending(rewards) = self else panic("the game isn't over")
-    rewards[player]
-  }
 }

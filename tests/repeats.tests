@@ -1,6 +1,6 @@
 // A game that breaks its promise to list each move once.
+import mcts { BadAnswer, Game, Reward, Search }
 import random
-import ../mcts { BadAnswer, Game, Reward, Search }
 
 // After some forced passes, the only player plays one card. A 0 loses, and any other draws. The
 // card may be drawn by chance instead.

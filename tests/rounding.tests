@@ -1,22 +1,20 @@
 // A sure reward, against a mean that has only been rounded up past it.
+import mcts { Options, Reward, Search }
 import random
-import ../mcts { Options, Reward }
-import ./charts { Chart }
+import ./helpers/scripts { Script, ending, long_game, turn }
+import ./helpers/searching { searched }
 
 const take_it = 0
 const play_on = 1
 
-fn choice_after(playouts: Size, sure: Reward, later: Reward, seed: Int) -> Int? {
-  var chart = Chart { players: 1 }
-  moves: List<Int> = [chart.add(:ending([sure])), chart.add_long_game([later])]
-  start = chart.add(:turn(0, moves))
-  chart.searched(start, playouts, seed).best_move()
+fn now_or_later(sure: Reward, later: Reward) -> Script {
+  turn(0, [ending([sure]), long_game([later])])
 }
 
 test "0.3 is taken at once over a long game that pays 0.3, but not over one that pays 0.301" {
   (playouts, seed) = (each(10, 100, 1000), each(1..=10))
-  expect choice_after(playouts, 0.3, 0.3, seed) == take_it
-  expect choice_after(playouts, 0.3, 0.301, seed) == play_on
+  expect searched(now_or_later(0.3, 0.3), playouts, seed).best_move() == take_it
+  expect searched(now_or_later(0.3, 0.301), playouts, seed).best_move() == play_on
 }
 
 type Thousandths = Int where 1 <= it <= 999
@@ -28,11 +26,8 @@ test "a sure reward is given up just for a game that really pays more, however l
 ) {
   sure = Reward(F64(thousandths) / 1000.0 * each(1.0, 1e-30))
   (later, best) = each((sure, take_it), (Reward(sure * (1.0 + 1e-12)), play_on))
-  var chart = Chart { players: 1 }
-  moves: List<Int> = [chart.add(:ending([sure])), chart.add_long_game([later])]
-  start = chart.add(:turn(0, moves))
   options = each(Options {}, Options { move_limit: 20, unfinished_reward: later })
-  var search = chart.search_from(start, options), rng = random.new(seed)
+  var search = Search.new(now_or_later(sure, later), options), rng = random.new(seed)
   for _ in 0..20 {
     search.run(2 + rng.below(20), edit rng)
     expect search.best_move() == best

@@ -1,19 +1,19 @@
 // Where each playout goes, and what it counts for on the way back.
+import mcts { Bounds, Node, Options, Search }
 import random
-import ../mcts { Bounds, Node, Options, Search }
 import ./games { Stuck }
-import ./model { Maze, Script, Spot, delayed }
+import ./helpers/scripts { Script, delayed, ending, turn }
+import ./model { Maze, Spot }
 
 // Player 2 gets the same from both of its best moves, which leaves player 1's reward open for good.
 // Player 0 gets 0.25 from them, and 0.9 from the blunders, which come first.
 fn unsolvable(blunders: Size) -> Script {
-  best: List<Script> = [:ending([0.25, 0.5, 0.5]), :ending([0.25, 0.75, 0.5])]
-  :turn(2, List.filled(blunders, Script.ending([0.9, 0.0, 0.0])) + best)
+  best: List<Script> = [ending([0.25, 0.5, 0.5]), ending([0.25, 0.75, 0.5])]
+  turn(2, List.filled(blunders, ending([0.9, 0.0, 0.0])) + best)
 }
 
 test "a move that's proven worse than another gets no more playouts" (seed: u8) {
-  game =
-    Script.turn(0, [unsolvable(0), :ending([0.5, 0.0, 0.0]), delayed(99, :ending([0.1, 0.0, 0.0]))])
+  game = turn(0, [unsolvable(0), ending([0.5, 0.0, 0.0]), delayed(99, ending([0.1, 0.0, 0.0]))])
   var search = Search.new(game), rng = random.new(seed)
   search.run(60, edit rng)
   expect search.root.visits == 60
@@ -23,7 +23,7 @@ test "a move that's proven worse than another gets no more playouts" (seed: u8) 
 }
 
 test "a move stops looking promising once it's proven to pay less than its mean" {
-  game = Script.turn(0, [unsolvable(8), delayed(99, :ending([0.5, 0.0, 0.0]))])
+  game = turn(0, [unsolvable(8), delayed(99, ending([0.5, 0.0, 0.0]))])
   var search = Search.new(game, Options { exploration: 0.0 }), in_order = Stuck { number: 0 }
   search.run(60, edit in_order)
   expect search.root.child(0)?.mean_reward(0) is some(mean) and mean > 0.5

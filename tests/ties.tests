@@ -1,35 +1,24 @@
 // Moves whose reward is certain for the mover, though another player's tie keeps them unsolved.
+import mcts { Bounds, Node, Search }
 import random
-import ../mcts { Bounds, Node, Search }
-import ./charts { Chart }
 import ./gambles { Gamble }
+import ./helpers/scripts { Script, ending, lock, long_game, turn }
+import ./helpers/searching { searched }
 import ./model { Maze }
 
 // Player 1 picks one of two endings, which only differ for player 2.
-fn Chart.add_settlement(edit self) -> Int {
-  endings: List<Int> = [@add(:ending([0.6, 0.3, 0.1])), @add(:ending([0.6, 0.3, 0.0]))]
-  @add(:turn(1, endings))
-}
+fn settlement() -> Script { turn(1, [ending([0.6, 0.3, 0.1]), ending([0.6, 0.3, 0.0])]) }
 
 test "another player's tie doesn't hide a forced win" {
-  var chart = Chart { players: 3 }
-  won = chart.add(:ending([1.0, 0.0, 0.0]))
-  lost = chart.add(:ending([0.0, 0.5, 0.5]))
-  settle_or_try: List<Int> = [chart.add_settlement(), chart.add_lock(0, 10, won, lost)]
-  start = chart.add(:turn(0, settle_or_try))
-  search = chart.searched(start, 1000, each(1..=10))
+  forced_win = lock(0, 10, ending([1.0, 0.0, 0.0]), ending([0.0, 0.5, 0.5]))
+  search = searched(turn(0, [settlement(), forced_win]), 1000, each(1..=10))
   expect search.best_move() == 1 and search.root.child(1)?.bounds(0) == Bounds.exactly(1.0)
 }
 
 test "a player is expected to settle, though the playouts go to a move that pays it less" {
-  var chart = Chart { players: 3 }
-  settle_or_play: List<Int> = [chart.add_settlement(), chart.add_long_game([0.0, 0.9, 0.0])]
-  quit_or_go_on: List<Int> = [
-    chart.add(:ending([0.0, 0.4, 0.0])),
-    chart.add(:turn(0, settle_or_play)),
-  ]
-  start = chart.add(:turn(1, quit_or_go_on))
-  expect chart.searched(start, 1000, each(1..=10)).best_move() == 0
+  settle_or_play = turn(0, [settlement(), long_game([0.0, 0.9, 0.0])])
+  quit_or_go_on = turn(1, [ending([0.0, 0.4, 0.0]), settle_or_play])
+  expect searched(quit_or_go_on, 1000, each(1..=10)).best_move() == 0
 }
 
 // Follows one playout down the tree, by the visits that it added.

@@ -1,14 +1,15 @@
 // Moves that do well in random play, until the search proves that they can't pay that much.
+import mcts { Reward, Search }
 import random
-import ../mcts { Reward }
-import ./charts { Chart }
+import ./helpers/scripts { Script, draw, ending, lock, long_game, turn }
+import ./helpers/searching { searched }
 
 // Player 0 wins if 30 coin tosses give an odd number of heads.
-fn Chart.add_even_game(edit self) -> Int {
-  var if_odd = @add(:ending([1.0, 0.0])), if_even = @add(:ending([0.0, 1.0]))
+fn even_game() -> Script {
+  var if_odd = ending([1.0, 0.0]), if_even = ending([0.0, 1.0])
   for _ in 0..30 {
-    before_odd = @add(:draw([(1, if_even), (1, if_odd)]))
-    if_even = @add(:draw([(1, if_odd), (1, if_even)]))
+    before_odd = draw([(1, if_even), (1, if_odd)])
+    if_even = draw([(1, if_odd), (1, if_even)])
     if_odd = before_odd
   }
 
@@ -16,19 +17,12 @@ fn Chart.add_even_game(edit self) -> Int {
 }
 
 // Player 1 wins by force, though nearly all of its moves lose.
-fn Chart.add_hidden_loss(edit self) -> Int {
-  lost = @add(:ending([0.0, 1.0]))
-  won = @add(:ending([1.0, 0.0]))
-  @add_lock(1, 20, lost, won)
-}
+fn hidden_loss() -> Script { lock(1, 20, ending([0.0, 1.0]), ending([1.0, 0.0])) }
 
 test "a trap that's proven to pay at most 0.01 isn't chosen over even games" {
-  var chart = Chart { players: 2 }
-  even = chart.add_even_game()
-  loss = chart.add_hidden_loss()
-  trap = chart.add(:draw([(1, even), (99, loss)]))
-  start = chart.add(:turn(0, List.filled(1, trap) + List.filled(20, even)))
-  search = chart.searched(start, each(1000, 2000), each(1..=10))
+  trap = draw([(1, even_game()), (99, hidden_loss())])
+  game = turn(0, List.filled(1, trap) + List.filled(20, even_game()))
+  search = searched(game, each(1000, 2000), each(1..=10))
   expect search.best_move() is some(1..=20)
 
   // Its playouts are still reported as they were counted.
@@ -47,16 +41,12 @@ test "a move isn't recommended on a mean that it can't live up to, over one that
   // Each trap wins if it escapes the hidden loss. The other moves are long, but always pay the
   // same.
   steady = Reward(F64(tenths) / 10.0 - 0.05)
-  var chart = Chart { players: 2 }
-  var moves = List.filled(each(1, 4), chart.add_long_game([steady, 0.0]))
-  win = chart.add_long_game([1.0, 0.0])
-  loss = chart.add_hidden_loss()
+  var moves = List.filled(each(1, 4), long_game([steady, 0.0]))
   for escape in [escapes.0, escapes.1].first_items(each(1, 2)) {
-    moves.push(chart.add(:draw([(escape, win), (10 - escape, loss)])))
+    moves.push(draw([(escape, long_game([1.0, 0.0])), (10 - escape, hidden_loss())]))
   }
 
-  start = chart.add(:turn(0, moves))
-  var search = chart.search_from(start), rng = random.new(seed)
+  var search = Search.new(turn(0, moves)), rng = random.new(seed)
   for _ in 0..100 {
     search.run(10, edit rng)
     best = search.moves().first_where(stats => stats.move == search.best_move())
