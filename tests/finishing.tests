@@ -1,7 +1,7 @@
 // Games in which a player can wait, or undo a move, played by the recommendations.
 import mcts { Bounds, Game, IllegalMove, Node, Options, Reward, Search }
 import random
-import ./helpers/scripts { Script, circling, ending, go_to, long_game, turn }
+import ./helpers/scripts { Script, circling, delayed, draw, ending, go_to, long_game, turn }
 import ./helpers/searching { searched }
 import ./helpers/tangles { Tangle }
 
@@ -105,6 +105,63 @@ test "a long way to a sure reward uses up no patience, if there's no other way" 
   for _ in 0..60 { game = turn(0, [ending([0.0]), game]) }
   search = searched(game, 300, each(1..=10))
   expect search.root.bounds(0).low == 0.5 and search.expected_line()[..61] == List.filled(61, 1)
+}
+
+test "each player has its own patience" {
+  // Players 0 and 1 can only wait, so player 2's 51st turn is move 153.
+  game = circling([turn(0, [turn(1, [turn(2, [ending([0.1, 0.1, 0.9]), go_to(0)])])])])
+  expect moves_to_finish(Search.new(game, puzzle), 100, each(1..=10), 300) == 153
+}
+
+test "a lower reward doesn't bring patience back" {
+  (stop, wait, step_down) = (0, 1, 2)
+  game =
+    circling([turn(0, [ending([0.5]), go_to(0), go_to(1)]), turn(0, [ending([0.3]), go_to(1)])])
+
+  seed = each(1..=10)
+  var search = Search.new(game, puzzle), rng = random.new(seed)
+  for _ in 0..50 {
+    search.run(100, edit rng)
+    search.advance(wait)
+  }
+
+  search.advance(step_down)
+  for _ in 0..3 {
+    search.run(100, edit rng)
+    expect search.best_move() == stop
+    search.advance(wait)
+  }
+
+  var fresh = Search.new(game, puzzle), fresh_rng = random.new(seed)
+  fresh.advance(step_down)
+  fresh.run(100, edit fresh_rng)
+  expect fresh.best_move() == wait
+}
+
+test "patience only runs out for a reward that's above the losing reward" {
+  (losing_reward, moves) = each<(Reward, Int?)>((0.39, 51), (0.4, none))
+  search = Search.new(stop_or_wait(0.4), Options { ..puzzle, losing_reward })
+  expect moves_to_finish(search, 100, each(1..=10), 300) == moves
+}
+
+test "an unfinished game that pays more is worth waiting for" {
+  (unfinished_reward, moves) = each<(Reward, Int?)>((0.4, 51), (0.5, none))
+  search = Search.new(stop_or_wait(0.4), Options { move_limit: 20, unfinished_reward })
+  expect moves_to_finish(search, 100, each(1..=10), 300) == moves
+}
+
+test "a blunder that the playouts have seen is worth waiting for" {
+  wait_or_resign = turn(1, [go_to(0), ending([1.0, 0.0])])
+  game = circling([turn(0, [ending([0.5, 0.5]), wait_or_resign])])
+  search = Search.new(game, Options { move_limit: 20 })
+  expect moves_to_finish(search, 100, each(1..=10), 300) is none
+}
+
+test "in the way to a win, chance is taken to give its slowest outcome" {
+  (forced_moves, best) = each((2, 1), (5, 0))
+  win = ending([1.0, 0.0])
+  game = turn(0, [draw([(3, win), (1, delayed(3, win))]), delayed(forced_moves, win)])
+  expect searched(game.without_deciding_wins(), 1000, each(1..=10)).best_move() == best
 }
 
 // Whether a tree shows a player how to win in so many moves, whatever chance draws, and whichever
