@@ -1,5 +1,5 @@
 import random
-import ../tests/games { Nim, Stuck }
+import ../tests/helpers/games { Nim, Stuck }
 
 test "a playout follows the random numbers to the end, and pays every player" {
   var playout = Playout.new(Nim { stones: 5, players: 3 }, 3, none, 0.5)

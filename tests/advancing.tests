@@ -1,9 +1,9 @@
 // Keeping the tree from one turn to the next.
 import mcts { BadAnswer, Bounds, IllegalMove, Node, Options, Reward, Search }
 import random
-import ./games { Nim }
+import ./helpers/games { Nim }
+import ./helpers/mazes { Maze }
 import ./helpers/scripts { Script, delayed, ending, turn }
-import ./model { Maze }
 
 type Take = Int where 1 <= it <= 3
 

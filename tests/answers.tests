@@ -1,9 +1,10 @@
 // The recommended move, the visit counts and the expected line.
 import mcts { Bounds, Game, MoveStats, Node, Reward, Search }
 import random
-import ./games { Nim }
+import ./helpers/games { Nim }
+import ./helpers/mazes { Maze, Spot }
 import ./helpers/scripts { delayed, ending, turn }
-import ./model { Maze, Spot }
+import ./helpers/searching { bounds_of }
 
 test "it finds the winning move in Nim" (seed: u8) {
   stones = each(5, 6, 7, 9, 10, 11)
@@ -71,7 +72,7 @@ fn expect_moves_match_tree(listed: [MoveStats<Int>], node: Node<Int>, spot: Spot
     child = node.child(stats.move)
     expect stats.visits == (child?.visits else 0)
     expect stats.mean_reward == child?.mean_reward(spot.mover())
-    expect stats.bounds == (child?.bounds(spot.mover()) else Bounds { low: 0.0, high: 1.0 })
+    expect stats.bounds == bounds_of(child, spot.mover())
     if child is some(below) and below.visits > below.stopped {
       expect_moves_match_tree(below.move_stats(), below, spot.after(stats.move))
     }

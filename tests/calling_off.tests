@@ -1,7 +1,7 @@
 // Small games that run into the move limit, whose answers are known.
 import mcts { BadAnswer, Bounds, Game, MoveLimit, Node, Options, Reward, Search }
 import random
-import ./games { Noting }
+import ./helpers/games { Noting }
 import ./helpers/scripts { Script, delayed, draw, ending, turn }
 
 fn expect_mean(node: read Node<Int>?, player: Int, expected: F64) {

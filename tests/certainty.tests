@@ -1,12 +1,14 @@
 // What's marked as certain, compared with a search of the whole game.
 import mcts { BadAnswer, Bounds, Game, Node, Options, Reward, Search }
 import random
-import ./games { Nim }
+import ./helpers/games { Nim }
+import ./helpers/mazes { Maze, Spot }
+import ./helpers/models { best_endings }
 import ./helpers/scripts { delayed, ending, turn }
-import ./model { Maze, Spot }
+import ./helpers/searching { bounds_of }
 
 fn expect_bounds_hold(node: Node<Int>, spot: Spot) {
-  for outcome in spot.outcomes() {
+  for outcome in best_endings(spot) {
     for player, reward in outcome {
       expect node.bounds(player).low <= reward <= node.bounds(player).high
     }
@@ -38,9 +40,9 @@ test "best play stays within every node's bounds, all through a game" (maze: Maz
 // gets what any move gives it that the mover might make.
 fn bounds_by_moves(node: Node<Int>, spot: Spot, player: Int) -> Bounds {
   mover = spot.mover()
-  in_hand = spot.moves().map(move => bounds_after(node, move, mover).low).max() else 0.0
+  in_hand = spot.moves().map(move => bounds_of(node.child(move), mover).low).max() else 0.0
   candidates = spot.moves().filter(move => {
-    bounds = bounds_after(node, move, mover)
+    bounds = bounds_of(node.child(move), mover)
     if spot.win_decides_all() and in_hand == 1.0 {
       bounds.low == 1.0
     } else {
@@ -48,13 +50,9 @@ fn bounds_by_moves(node: Node<Int>, spot: Spot, player: Int) -> Bounds {
     }
   })
 
-  gets = candidates.map(move => bounds_after(node, move, player))
+  gets = candidates.map(move => bounds_of(node.child(move), player))
   low = if player == mover { in_hand } else { gets.map(bounds => bounds.low).min() else 0.0 }
   Bounds { low, high: gets.map(bounds => bounds.high).max() else 1.0 }
-}
-
-fn bounds_after(node: Node<Int>, move: Int, player: Int) -> Bounds {
-  node.child(move)?.bounds(player) else Bounds { low: 0.0, high: 1.0 }
 }
 
 fn expect_bounds_are_tight(node: Node<Int>, spot: Spot) {
@@ -131,15 +129,15 @@ test "a two-player game is solved in no more playouts than it has positions" (
   var search = Search.new(start), rng = random.new(seed)
   search.run(count_positions(start), edit rng)
   expect search.root.is_solved()
-  expect start.outcomes() == [[F64(search.root.bounds(0).low), F64(search.root.bounds(1).low)]]
+  expect best_endings(start) == [[F64(search.root.bounds(0).low), F64(search.root.bounds(1).low)]]
 }
 
 test "with enough playouts, a reward that no tie can change is proven" (maze: Maze, seed: u8) {
   start = Maze { ..maze, depth: min(maze.depth, 2) }.start()
   var search = Search.new(start), rng = random.new(seed)
   search.run(500, edit rng)
-  if start.moves().all(move => start.after(move).outcomes().size == 1)
-      and start.outcomes().size == 1 {
+  if start.moves().all(move => best_endings(start.after(move)).size == 1)
+      and best_endings(start).size == 1 {
     expect search.root.is_solved()
   }
 }
@@ -159,7 +157,7 @@ test "a solved game is played perfectly, to the end of its expected line" (maze:
   search.run(400, edit rng)
   if not search.root.is_solved() { return }
   for move in search.expected_line() { spot = spot.after(move) }
-  expect spot.moves().is_empty() and spot.outcomes() == maze.start().outcomes()
+  expect spot.moves().is_empty() and best_endings(spot) == best_endings(maze.start())
 }
 
 test "a move that's proven to lose is only recommended if all are" (maze: Maze, seed: u8) {
@@ -169,7 +167,7 @@ test "a move that's proven to lose is only recommended if all are" (maze: Maze, 
     best = search.best_move() else return
     mover = search.position.mover()
     hopeful = search.position.moves().filter(move => {
-      (search.root.child(move)?.bounds(mover).high else 1.0) > losing_reward
+      bounds_of(search.root.child(move), mover).high > losing_reward
     })
 
     expect hopeful.is_empty() or hopeful.has(best)

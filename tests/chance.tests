@@ -1,7 +1,7 @@
 // Small games of chance, whose answers are known.
 import mcts { Bounds, Game, IllegalMove, Node, RandomSource, Reward, Search, Turn }
 import random
-import ./games { Stuck }
+import ./helpers/games { Stuck }
 import ./helpers/scripts { Script, delayed, draw, ending, turn }
 
 fn expect_bounds(node: Node<Int>, player: Int, low: F64, high: F64) {

@@ -1,7 +1,7 @@
 // How chance's outcomes are drawn, and which weights are refused.
 import mcts { BadAnswer, Reward, Search }
 import random
-import ./games { Noting, Stuck }
+import ./helpers/games { Noting, Stuck }
 import ./helpers/scripts { Script, delayed, draw, ending }
 
 type SmallWeight = Int where 1 <= it <= 5

@@ -1,7 +1,7 @@
 // How playouts are counted, and where they go.
 import mcts { BadAnswer, Game, Node, Options, RandomSource, Reward, Search }
 import random
-import ./games { Nim, Noting, Stuck }
+import ./helpers/games { Nim, Noting, Stuck }
 import ./helpers/scripts { Script, delayed, ending, turn }
 
 // Checks the counts of a Nim tree's nodes, from the top down.

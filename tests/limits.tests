@@ -1,8 +1,8 @@
 // Random games under a move limit, watched one playout at a time.
 import mcts { Game, Node, Options, Reward, Search }
 import random
-import ./gambles { Gamble, best_play }
-import ./model { Depth, Maze }
+import ./helpers/mazes { Depth, Gamble, Maze }
+import ./helpers/models { best_play }
 
 // Is told of each move that a game makes.
 port Arbiter {
@@ -36,7 +36,7 @@ Watched is Game {
   }
 }
 
-fn start(maze: Maze) -> Watched { Watched { gamble: Gamble { spot: maze.start() } } }
+fn start(maze: Maze) -> Watched { Watched { gamble: maze.gamble() } }
 
 // Runs one playout, and returns the moves that it made.
 fn watch_playout(edit search: Search<Watched>, edit rng: random.Rng) -> List<Int> {
@@ -91,7 +91,7 @@ test "whatever was called off, the whole game's best play is within every node's
   seed: u8,
 ) {
   options = Options { move_limit, unfinished_reward: each(Reward(0.0), Reward(1.0)) }
-  var search = Search.new(Gamble { spot: maze.start() }, options), rng = random.new(seed)
+  var search = Search.new(maze.gamble(), options), rng = random.new(seed)
   loop {
     search.run(rng.below(100), edit rng)
     _ = best_play(search.position, search.root, edit rng)

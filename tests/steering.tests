@@ -1,9 +1,10 @@
 // Where each playout goes, and what it counts for on the way back.
 import mcts { Bounds, Node, Options, Search }
 import random
-import ./games { Stuck }
+import ./helpers/games { Stuck }
+import ./helpers/mazes { Maze, Spot }
+import ./helpers/models { endings }
 import ./helpers/scripts { Script, delayed, ending, turn }
-import ./model { Maze, Spot }
 
 // Player 2 gets the same from both of its best moves, which leaves player 1's reward open for good.
 // Player 0 gets 0.25 from them, and 0.9 from the blunders, which come first.
@@ -100,7 +101,7 @@ fn follow(before: read Node<Int>?, after: Node<Int>, spot: Spot, exploration: F6
   counted =
     List.filled_by(spot.maze.players, player => total(after, player) - total(before, player))
   node = before else {
-    expect after.stopped == 1 and spot.endings().any(ending => are_same(counted, ending))
+    expect after.stopped == 1 and endings(spot).any(ending => are_same(counted, ending))
     return counted
   }
 

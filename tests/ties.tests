@@ -1,10 +1,9 @@
 // Moves whose reward is certain for the mover, though another player's tie keeps them unsolved.
 import mcts { Bounds, Node, Search }
 import random
-import ./gambles { Gamble }
+import ./helpers/mazes { Gamble, Maze }
 import ./helpers/scripts { Script, ending, lock, long_game, turn }
 import ./helpers/searching { searched }
-import ./model { Maze }
 
 // Player 1 picks one of two endings, which only differ for player 2.
 fn settlement() -> Script { turn(1, [ending([0.6, 0.3, 0.1]), ending([0.6, 0.3, 0.0])]) }

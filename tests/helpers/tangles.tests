@@ -1,7 +1,7 @@
 // Random games of a few scenes. Any move may lead to any scene, so most have circles.
 import mcts { Reward }
 import random
-import ../model { Players }
+import ./mazes { Players }
 import ./scripts { Script, circling, draw, ending, go_to, turn }
 
 pub data Tangle { id: u32, players: Players, has_chance: Bool }

@@ -1,5 +1,5 @@
-// Random game trees, and a slow, plain way to work out what best play gives in them.
-import mcts { Game, Reward }
+// Random game trees, with and without chance.
+import mcts { Game, Reward, Turn }
 import random
 
 pub type Players = Int where 1 <= it <= 4
@@ -59,28 +59,42 @@ pub Spot is Game {
   fn win_decides_all(self) -> Bool { @maze.payment is :one_winner | :teams }
 }
 
-// Every list of rewards that any play can end in.
-pub fn Spot.endings(self) -> List<List<F64>> {
-  if @moves().is_empty() { @outcomes() } else { @moves().flat_map(move => @after(move).endings()) }
+// A maze in which half the turns are chance's, so it may come first, last or several times running.
+pub data Gamble { spot: Spot }
+
+pub fn Gamble.moves(self) -> List<Int> { @spot.moves() }
+pub fn Gamble.after(self, move: Int) -> Gamble { Gamble { spot: @spot.after(move) } }
+pub fn Gamble.players(self) -> Int { @spot.maze.players }
+
+pub fn Gamble.turn(self) -> Turn {
+  if @moves().is_empty() { return :game_over }
+  if @spot.id % 2 == 0 { :chance } else { :player(@spot.mover()) }
 }
 
-// Every list of rewards that best play can end in, under some way of breaking ties. The mover can
-// settle for an outcome of one move if each other move has an outcome that pays it no more.
-pub fn Spot.outcomes(self) -> List<List<F64>> {
-  if @moves().is_empty() {
-    return [List.filled_by(@maze.players, player => F64(@pay(player)))]
-  }
-
-  mover = @mover()
-  by_move = @moves().map(move => @after(move).outcomes())
-  var possible = List<List<F64>>()
-  for outcomes in by_move {
-    for outcome in outcomes {
-      if by_move.all(others => others.any(other => other[mover] <= outcome[mover])) {
-        possible.push_unique(outcome)
-      }
-    }
-  }
-
-  possible
+// These total 8, so that no average is rounded, and the tests can be exact.
+pub fn Gamble.weights(self) -> List<Int> {
+  if @turn() is not :chance { panic("the search asked for a weight on a player's turn") }
+  var weights = List.filled(@moves().size, 1), rng = random.stream(@spot.id, 50)
+  while weights.sum() < 8 { weights[rng.below(weights.size)] += 1 }
+  weights
 }
+
+pub Gamble is Game {
+  Move = Int
+
+  fn player_count(self) -> Int { @players() }
+  fn is_chance_turn(self) -> Bool { @turn() is :chance }
+  fn outcome_weight(self, outcome: Int) -> Int { @weights()[outcome] }
+  fn add_legal_moves(self, edit moves: List<Int>) { moves.append(@moves()) }
+  fn play(edit self, move: Int) { self = @after(move) }
+  fn reward(self, player: Int) -> Reward { @spot.reward(player) }
+  fn win_decides_all(self) -> Bool { @spot.win_decides_all() }
+
+  fn player_to_move(self) -> Int {
+    :player(player) = @turn() else panic("the search asked for a player on chance's turn")
+    player
+  }
+}
+
+// The same maze, with chance in it.
+pub fn Maze.gamble(self) -> Gamble { Gamble { spot: @start() } }
