@@ -4,7 +4,7 @@ import random
 import ./helpers/games { Nim }
 import ./helpers/mazes { Maze, Spot }
 import ./helpers/scripts { delayed, ending, turn }
-import ./helpers/searching { bounds_of }
+import ./helpers/searching { bounds_of, play_through }
 
 test "it finds the winning move in Nim" (seed: u8) {
   stones = each(5, 6, 7, 9, 10, 11)
@@ -83,15 +83,12 @@ test "every node lists its legal moves with the mover's statistics, all through 
   maze: Maze,
   seed: u8,
 ) {
-  var search = Search.new(maze.start()), rng = random.new(seed)
-  loop {
+  play_through(Search.new(maze.start()), seed, (edit search, edit rng) => {
     for _ in 0..3 {
       expect_moves_match_tree(search.moves(), search.root, search.position)
       search.run(rng.below(12), edit rng)
     }
-
-    search.advance(rng.choice(search.position.moves()) else break)
-  }
+  })
 }
 
 test "the expected line is legal, and starts with the best move" (seed: u8, playouts: u8) {

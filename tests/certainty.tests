@@ -5,7 +5,7 @@ import ./helpers/games { Nim }
 import ./helpers/mazes { Maze, Spot }
 import ./helpers/models { best_endings }
 import ./helpers/scripts { delayed, ending, turn }
-import ./helpers/searching { bounds_of }
+import ./helpers/searching { bounds_of, check_between_runs, play_through }
 
 fn expect_bounds_hold(node: Node<Int>, spot: Spot) {
   for outcome in best_endings(spot) {
@@ -14,26 +14,13 @@ fn expect_bounds_hold(node: Node<Int>, spot: Spot) {
     }
   }
 
-  var below = 0
   for move in spot.moves() {
-    child = node.child(move) else continue
-    below += child.visits
-    expect_bounds_hold(child, spot.after(move))
+    expect_bounds_hold(node.child(move) else continue, spot.after(move))
   }
-
-  expect node.visits == node.stopped + below
 }
 
 test "best play stays within every node's bounds, all through a game" (maze: Maze, seed: u8) {
-  var search = Search.new(maze.start()), rng = random.new(seed)
-  loop {
-    for _ in 0..4 {
-      search.run(rng.below(25), edit rng)
-      expect_bounds_hold(search.root, search.position)
-    }
-
-    search.advance(rng.choice(search.position.moves()) else break)
-  }
+  check_between_runs(maze.start(), seed, search => expect_bounds_hold(search.root, search.position))
 }
 
 // What a position's moves prove for a player. The mover gets the best of them, and another player
@@ -70,16 +57,13 @@ fn expect_bounds_are_tight(node: Node<Int>, spot: Spot) {
 
 // Bounds of 0 to 1 are never wrong, so the proofs wouldn't notice a search that learned nothing.
 test "every node's bounds say all that its moves prove, after each playout" (maze: Maze, seed: u8) {
-  var search = Search.new(maze.start()), rng = random.new(seed)
-  loop {
+  play_through(Search.new(maze.start()), seed, (edit search, edit rng) => {
     for _ in 0..rng.below(60) {
       search.run(1, edit rng)
       expect_bounds_are_tight(search.root, search.position)
       if search.root.is_solved() { break }
     }
-
-    search.advance(rng.choice(search.position.moves()) else break)
-  }
+  })
 }
 
 test "a position isn't solved while any one player's reward is in doubt, however little" {

@@ -2,7 +2,7 @@
 import mcts { Bounds, Game, IllegalMove, Node, Options, Reward, Search }
 import random
 import ./helpers/scripts { Script, circling, delayed, draw, ending, go_to, long_game, turn }
-import ./helpers/searching { searched }
+import ./helpers/searching { play_through, searched }
 import ./helpers/tangles { Tangle }
 
 // Runs, takes the recommended move and advances, at every turn. Returns how many moves the game
@@ -178,21 +178,22 @@ fn wins_within(node: read Node<Int>?, player: Int, moves: Int) -> Bool {
   }
 }
 
-test "no move is proven to win in fewer moves than the recommended one" (tangle: Tangle, seed: u8) {
-  var search = Search.new(tangle.start(1.0), Options { move_limit: 8 }), rng = random.new(seed)
-  for _ in 0..10 {
-    search.run(rng.below(60), edit rng)
-    if search.root.turn() is some(:player(mover)) {
-      best = search.best_move() else panic("it's a player's turn")
-      for moves in 0..8 {
-        if search.moves().any(stats => wins_within(search.root.child(stats.move), mover, moves)) {
-          expect wins_within(search.root.child(best), mover, moves)
-        }
-      }
+fn expect_no_quicker_win(search: Search<Script>) {
+  some(:player(mover)) = search.root.turn() else return
+  best = search.best_move() else panic("it's a player's turn")
+  for moves in 0..8 {
+    if search.moves().any(stats => wins_within(search.root.child(stats.move), mover, moves)) {
+      expect wins_within(search.root.child(best), mover, moves)
     }
-
-    search.advance(rng.choice(search.moves())?.move else break)
   }
+}
+
+test "no move is proven to win in fewer moves than the recommended one" (tangle: Tangle, seed: u8) {
+  start = Search.new(tangle.start(1.0), Options { move_limit: 8 })
+  play_through(start, seed, (edit search, edit rng) => {
+    search.run(rng.below(60), edit rng)
+    expect_no_quicker_win(search)
+  }, most_turns: 10)
 }
 
 // Player 0 follows the recommendations. So do the others, or else they make any move that isn't

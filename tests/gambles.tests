@@ -3,33 +3,19 @@ import mcts { Bounds, Node, Search, Turn }
 import random
 import ./helpers/mazes { Gamble, Maze }
 import ./helpers/models { best_play, expectation }
-import ./helpers/searching { bounds_of }
-
-// Plays a game with random moves and searches of random lengths, and checks it all along.
-fn play_through(maze: Maze, seed: u8, check: fn(Search<Gamble>)) {
-  var search = Search.new(maze.gamble()), rng = random.new(seed)
-  loop {
-    for _ in 0..4 {
-      check(search)
-      search.run(rng.below(25), edit rng)
-    }
-
-    search.advance(rng.choice(search.position.moves()) else break)
-  }
-}
+import ./helpers/searching { bounds_of, check_between_runs }
 
 test "whatever was drawn, best play's expected rewards are within every node's bounds" (
   maze: Maze,
   seed: u8,
 ) {
   var ties = random.new(seed)
-  play_through(maze, seed, search => {
+  check_between_runs(maze.gamble(), seed, search => {
     for _ in 0..3 { _ = best_play(search.position, search.root, edit ties) }
   })
 }
 
 fn expect_tree_agrees(node: Node<Int>, gamble: Gamble) {
-  expect node.visits == node.stopped + gamble.moves().sum(move => node.child(move)?.visits else 0)
   expect node.turn() == gamble.turn() or (node.turn() is none and node.visits == 1)
   if node.turn() == Turn.chance {
     expect node.move_stats().map(stats => stats.move).sorted() == gamble.moves()
@@ -53,14 +39,18 @@ test "every node has its own turn and odds, and chance's bounds are its outcomes
   maze: Maze,
   seed: u8,
 ) {
-  play_through(maze, seed, search => expect_tree_agrees(search.root, search.position))
+  check_between_runs(
+    maze.gamble(),
+    seed,
+    search => expect_tree_agrees(search.root, search.position),
+  )
 }
 
 test "the expected line takes each player's best move, and chance's likeliest outcome" (
   maze: Maze,
   seed: u8,
 ) {
-  play_through(maze, seed, search => {
+  check_between_runs(maze.gamble(), seed, search => {
     var ahead = copy search
     for move in search.expected_line() {
       if ahead.position.turn() is :chance {

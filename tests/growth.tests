@@ -2,19 +2,28 @@
 import mcts { BadAnswer, Game, Node, Options, RandomSource, Reward, Search }
 import random
 import ./helpers/games { Nim, Noting, Stuck }
+import ./helpers/mazes { Maze }
 import ./helpers/scripts { Script, delayed, ending, turn }
+import ./helpers/searching { check_between_runs, moves_of }
 
-// Checks the counts of a Nim tree's nodes, from the top down.
-fn expect_visits_add_up(node: Node<Int>) {
+// Checks a node's counts and those below it. The moves are the game's, so that the tree can't hide
+// one.
+fn expect_visits_add_up<G: Game>(node: Node<G.Move>, position: G) {
   var below = 0
-  for move in 1..=3 {
+  for move in moves_of(position) {
     child = node.child(move) else continue
     expect child.visits >= 1
     below += child.visits
-    expect_visits_add_up(child)
+    var next = copy position
+    next.play(move)
+    expect_visits_add_up(child, next)
   }
 
   expect node.visits == node.stopped + below
+}
+
+fn expect_counts_agree<G: Game>(search: Search<G>) {
+  expect_visits_add_up(search.root, search.position)
 }
 
 test "each node's visits are its children's plus those that stopped there" (
@@ -24,7 +33,12 @@ test "each node's visits are its children's plus those that stopped there" (
   var search = Search.new(Nim { stones: 40, players: each(1, 2, 5) }), rng = random.new(seed)
   search.run(playouts, edit rng)
   expect search.root.visits == playouts
-  expect_visits_add_up(search.root)
+  expect_counts_agree(search)
+}
+
+test "visits add up all through a game, with or without chance" (maze: Maze, seed: u8) {
+  check_between_runs(maze.start(), seed, search => expect_counts_agree(search))
+  check_between_runs(maze.gamble(), seed, search => expect_counts_agree(search))
 }
 
 test "every move is tried before any is tried twice" (seed: u8) {
@@ -167,5 +181,5 @@ test "a playout that fails isn't counted, and the search can go on" {
   expect search.run(1, edit broken) fails BadAnswer.random_number(7)
   search.run(50, edit rng)
   expect search.root.visits == 100
-  expect_visits_add_up(search.root)
+  expect_counts_agree(search)
 }

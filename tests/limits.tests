@@ -3,6 +3,7 @@ import mcts { Game, Node, Options, Reward, Search }
 import random
 import ./helpers/mazes { Depth, Gamble, Maze }
 import ./helpers/models { best_play }
+import ./helpers/searching { play_through }
 
 // Is told of each move that a game makes.
 port Arbiter {
@@ -57,9 +58,8 @@ test "a playout goes on to an ending, a solved position or the limit, and is pai
   seed: u8,
 ) {
   unfinished_reward = each(Reward(0.0), Reward(0.3), Reward(1.0))
-  var search = Search.new(start(maze), Options { move_limit, unfinished_reward })
-  var rng = random.new(seed)
-  loop {
+  options = Options { move_limit, unfinished_reward }
+  play_through(Search.new(start(maze), options), seed, (edit search, edit rng) => {
     for _ in 0..rng.below(40) {
       if search.root.is_solved() { break }
       before = search.root
@@ -80,9 +80,7 @@ test "a playout goes on to an ending, a solved position or the limit, and is pai
         expect stop.mean_reward(player) is some(mean) and (mean - paid).abs() <= 1e-12
       }
     }
-
-    search.advance(rng.choice(search.position.gamble.moves()) else break)
-  }
+  })
 }
 
 test "whatever was called off, the whole game's best play is within every node's bounds" (
@@ -91,12 +89,10 @@ test "whatever was called off, the whole game's best play is within every node's
   seed: u8,
 ) {
   options = Options { move_limit, unfinished_reward: each(Reward(0.0), Reward(1.0)) }
-  var search = Search.new(maze.gamble(), options), rng = random.new(seed)
-  loop {
+  play_through(Search.new(maze.gamble(), options), seed, (edit search, edit rng) => {
     search.run(rng.below(100), edit rng)
     _ = best_play(search.position, search.root, edit rng)
-    search.advance(rng.choice(search.position.moves()) else break)
-  }
+  })
 }
 
 test "a limit that the longest playout just reaches grows the same tree as none" (

@@ -5,6 +5,7 @@ import ./helpers/games { Stuck }
 import ./helpers/mazes { Maze, Spot }
 import ./helpers/models { endings }
 import ./helpers/scripts { Script, delayed, ending, turn }
+import ./helpers/searching { play_through }
 
 // Player 2 gets the same from both of its best moves, which leaves player 1's reward open for good.
 // Player 0 gets 0.25 from them, and 0.9 from the blunders, which come first.
@@ -137,15 +138,12 @@ test "every playout takes the most urgent moves, and counts for what the players
   seed: u8,
 ) {
   exploration = each(0.0, 0.25, 1.0)
-  var search = Search.new(maze.start(), Options { exploration }), rng = random.new(seed)
-  loop {
+  play_through(Search.new(maze.start(), Options { exploration }), seed, (edit search, edit rng) => {
     for _ in 0..rng.below(80) {
       if search.root.is_solved() { break }
       before = search.root
       search.run(1, edit rng)
       _ = follow(before, search.root, search.position, exploration)
     }
-
-    search.advance(rng.choice(search.position.moves()) else break)
-  }
+  })
 }
