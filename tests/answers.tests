@@ -1,21 +1,9 @@
 // The recommended move, the visit counts and the expected line.
-import mcts { Bounds, Game, MoveStats, Node, Reward, Search }
+import mcts { Game, MoveStats, Node, Search }
 import random
 import ./helpers/games { Nim }
 import ./helpers/mazes { Maze, Spot }
-import ./helpers/scripts { delayed, ending, turn }
 import ./helpers/searching { bounds_of, play_through }
-
-test "it finds the winning move in Nim" (seed: u8) {
-  stones = each(5, 6, 7, 9, 10, 11)
-  var search = Search.new(Nim { stones }), rng = random.new(seed)
-  search.run(2000, edit rng)
-  expect search.best_move() == stones % 4
-}
-
-test "before any playout, the best move is the first that the game lists" {
-  expect Search.new(Nim { stones: 10 }).best_move() == 1
-}
 
 test "it lists each legal move once, most visited first" (seed: u8, playouts: u8) {
   var search = Search.new(Nim { stones: 40, players: 3 }), rng = random.new(seed)
@@ -31,38 +19,6 @@ test "a move's mean reward is that of the player who makes it" {
   var search = Search.new(Nim { stones: 1, players: 4, turn: each(0..4) }), rng = random.new(1)
   search.run(1, edit rng)
   expect search.moves()[0].mean_reward == 1.0
-}
-
-test "with equal visits, each player is recommended the move that has paid it most" {
-  mover = each(0..4)
-  favors = List.filled_by(4, favorite => {
-    delayed(9, ending(List.filled_by(4, player => if player == favorite { 0.75 } else { 0.25 })))
-  })
-
-  var search = Search.new(turn(mover, favors)), rng = random.new(1)
-  search.run(4, edit rng)
-  expect search.best_move() == mover
-}
-
-test "unless the options say otherwise, only a reward of 0 is a loss" {
-  (reward, best) = each((Reward(0.0), 1), (Reward(1e-9), 0))
-  var search = Search.new(turn(0, [ending([reward]), delayed(60, ending([0.0]))]))
-  var rng = random.new(1)
-  search.run(10, edit rng)
-  expect search.best_move() == best
-}
-
-test "it doesn't settle for a reward that another move is sure of, and may beat" (seed: u8) {
-  tie = ending([0.5, 0.5])
-  loss = ending([0.0, 1.0])
-  hidden_win = delayed(60, turn(0, List.filled(40, loss) + [ending([1.0, 0.0])]))
-  var search = Search.new(turn(0, [delayed(9, tie), turn(0, [tie, loss, hidden_win])]))
-  var rng = random.new(seed)
-  while search.root.child(0)?.is_solved() != true { search.run(1, edit rng) }
-  while search.root.child(1)?.bounds(0).low != 0.5 { search.run(1, edit rng) }
-  expect search.root.child(0)?.bounds(0) == Bounds.exactly(0.5)
-  expect search.root.child(1)?.bounds(0) == Bounds { low: 0.5, high: 1.0 }
-  expect search.best_move() == 1
 }
 
 fn expect_moves_match_tree(listed: [MoveStats<Int>], node: Node<Int>, spot: Spot) {

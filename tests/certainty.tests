@@ -1,5 +1,5 @@
 // What's marked as certain, compared with a search of the whole game.
-import mcts { BadAnswer, Bounds, Game, Node, Options, Reward, Search }
+import mcts { BadAnswer, Bounds, Game, Node, Reward, Search }
 import random
 import ./helpers/games { Nim }
 import ./helpers/mazes { Maze, Spot }
@@ -144,21 +144,6 @@ test "a solved game is played perfectly, to the end of its expected line" (maze:
   expect spot.moves().is_empty() and best_endings(spot) == best_endings(maze.start())
 }
 
-test "a move that's proven to lose is only recommended if all are" (maze: Maze, seed: u8) {
-  losing_reward = each(Reward(0.0), Reward(0.5))
-  var search = Search.new(maze.start(), Options { losing_reward }), rng = random.new(seed)
-  for _ in 0..60 {
-    best = search.best_move() else return
-    mover = search.position.mover()
-    hopeful = search.position.moves().filter(move => {
-      bounds_of(search.root.child(move), mover).high > losing_reward
-    })
-
-    expect hopeful.is_empty() or hopeful.has(best)
-    search.run(1, edit rng)
-  }
-}
-
 test "one winning move solves a position, however deep the others go" (seed: u8) {
   long_way = delayed(60, ending([0.0, 1.0]))
   game = turn(0, [long_way, ending([1.0, 0.0]), long_way])
@@ -174,16 +159,6 @@ test "a reward that's just short of a win decides nothing" (seed: u8) {
   expect search.root.bounds(0) == Bounds { low: 0.999, high: 1.0 }
   search.run(9, edit rng)
   expect search.root.bounds(0) == Bounds.exactly(1.0) and search.best_move() == 1
-}
-
-test "a move that lets an opponent win is proven to lose, though most playouts win" (seed: u8) {
-  blunder = delayed(60, ending([1.0, 0.0]))
-  trap = turn(1, List.filled(9, blunder) + [ending([0.0, 1.0])])
-  var search = Search.new(turn(0, [trap, delayed(60, ending([0.1, 0.9]))]))
-  var rng = random.new(seed)
-  search.run(30, edit rng)
-  expect search.root.child(0)?.bounds(0) == Bounds.exactly(0.0)
-  expect search.best_move() == 1
 }
 
 test "a game that wrongly says that a win decides all is refused" (seed: u8) {

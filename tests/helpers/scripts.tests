@@ -69,6 +69,20 @@ pub fn lock(player: Int, moves: Size, opened: Script, failed: Script) -> Script 
   next
 }
 
+// A square room. It starts in one corner, and the only ending is in the opposite one.
+pub fn room(side: Int, reward: Reward) -> Script {
+  squares = List.filled_by(side * side - 1, square => {
+    var next = List<Script>()
+    if square % side > 0 { next.push(go_to(square - 1)) }
+    if square % side < side - 1 { next.push(go_to(square + 1)) }
+    if square / side > 0 { next.push(go_to(square - side)) }
+    if square / side < side - 1 { next.push(go_to(square + side)) }
+    turn(0, next)
+  })
+
+  circling(squares + [ending([reward])])
+}
+
 pub Script is Game {
   Move = Int
 

@@ -1,6 +1,7 @@
 // Ways to run a search, and to read its tree, that several rules' tests share.
-import mcts { Bounds, Game, Node, Search }
+import mcts { Bounds, Game, Node, Options, Search }
 import random
+import ./scripts { Script }
 
 // A new search, after one run.
 pub fn searched<G: Game>(position: G, playouts: Size, seed: Int) -> Search<G> {
@@ -45,3 +46,18 @@ pub fn moves_of<G: Game>(position: G) -> List<G.Move> {
 pub fn bounds_of(node: read Node<Int>?, player: Int) -> Bounds {
   node?.bounds(player) else Bounds { low: 0.0, high: 1.0 }
 }
+
+// Runs, takes the recommended move and advances, at every turn. Returns how many moves the game
+// took, or none if it was still going after `most`.
+pub fn moves_to_finish(take search: Search<Script>, playouts: Size, seed: Int, most: Int) -> Int? {
+  var rng = random.new(seed)
+  for played in 0..=most {
+    search.run(playouts, edit rng)
+    search.advance(search.best_move() else return played)
+  }
+
+  none
+}
+
+// A game that isn't over soon pays nothing.
+pub const puzzle = Options { move_limit: 20, unfinished_reward: 0.0 }

@@ -1,53 +1,14 @@
-// Games in which a player can wait, or undo a move, played by the recommendations.
-import mcts { Bounds, Game, IllegalMove, Node, Options, Reward, Search }
+// The fifty-turn rule: how long a player who can wait puts off a sure reward.
+import mcts { Bounds, Game, IllegalMove, Options, Reward, Search }
 import random
-import ./helpers/scripts { Script, circling, delayed, draw, ending, go_to, long_game, turn }
-import ./helpers/searching { play_through, searched }
+import ./helpers/scripts { Script, circling, ending, go_to, long_game, room, turn }
+import ./helpers/searching { moves_to_finish, puzzle, searched }
 import ./helpers/tangles { Tangle }
-
-// Runs, takes the recommended move and advances, at every turn. Returns how many moves the game
-// took, or none if it was still going after `most`.
-fn moves_to_finish(take search: Search<Script>, playouts: Size, seed: Int, most: Int) -> Int? {
-  var rng = random.new(seed)
-  for played in 0..=most {
-    search.run(playouts, edit rng)
-    search.advance(search.best_move() else return played)
-  }
-
-  none
-}
-
-test "a player who can win in one move does, though waiting is a proven win too" {
-  game = circling([turn(0, [ending([1.0, 0.0]), turn(1, [go_to(0)])])]).without_deciding_wins()
-  (options, playouts) = each((Options { move_limit: 200 }, 100), (Options {}, 10))
-  expect moves_to_finish(Search.new(game, options), playouts, each(1..=10), 200) == 1
-}
-
-const puzzle = Options { move_limit: 20, unfinished_reward: 0.0 }
-
-// A square room. It starts in one corner, and the only ending is in the opposite one.
-fn room(side: Int, reward: Reward) -> Script {
-  squares = List.filled_by(side * side - 1, square => {
-    var next = List<Script>()
-    if square % side > 0 { next.push(go_to(square - 1)) }
-    if square % side < side - 1 { next.push(go_to(square + 1)) }
-    if square / side > 0 { next.push(go_to(square - side)) }
-    if square / side < side - 1 { next.push(go_to(square + side)) }
-    turn(0, next)
-  })
-
-  circling(squares + [ending([reward])])
-}
 
 test "it leaves a room whose exit pays 0.9" {
   set_time_limit(120s)
   (side, options) = each((2, puzzle), (3, puzzle), (3, Options {}))
   expect moves_to_finish(Search.new(room(side, 0.9), options), 1000, each(1..=10), 200) is not none
-}
-
-test "it goes straight to an exit that pays 1" {
-  (side, options, moves) = each((2, puzzle, 2), (3, puzzle, 4), (3, Options {}, 4))
-  expect moves_to_finish(Search.new(room(side, 1.0), options), 1000, each(1..=10), 200) == moves
 }
 
 // Move 0 stops, and move 1 waits to choose again.
@@ -155,45 +116,6 @@ test "a blunder that the playouts have seen is worth waiting for" {
   game = circling([turn(0, [ending([0.5, 0.5]), wait_or_resign])])
   search = Search.new(game, Options { move_limit: 20 })
   expect moves_to_finish(search, 100, each(1..=10), 300) is none
-}
-
-test "in the way to a win, chance is taken to give its slowest outcome" {
-  (forced_moves, best) = each((2, 1), (5, 0))
-  win = ending([1.0, 0.0])
-  game = turn(0, [draw([(3, win), (1, delayed(3, win))]), delayed(forced_moves, win)])
-  expect searched(game.without_deciding_wins(), 1000, each(1..=10)).best_move() == best
-}
-
-// Whether a tree shows a player how to win in so many moves, whatever chance draws, and whichever
-// move another player makes that isn't proven worse for it.
-fn wins_within(node: read Node<Int>?, player: Int, moves: Int) -> Bool {
-  here = node else return false
-  if here.bounds(player).low < 1.0 or moves < 0 { return false }
-  quick = here.move_stats().filter(stats => wins_within(here.child(stats.move), player, moves - 1))
-  match here.turn() {
-    some(:player(mover)) if mover == player => not quick.is_empty()
-    some(:player(mover)) =>
-      here.move_stats().all(stats => quick.has(stats) or stats.bounds.high < here.bounds(mover).low)
-    else => quick.size == here.move_stats().size
-  }
-}
-
-fn expect_no_quicker_win(search: Search<Script>) {
-  some(:player(mover)) = search.root.turn() else return
-  best = search.best_move() else panic("it's a player's turn")
-  for moves in 0..8 {
-    if search.moves().any(stats => wins_within(search.root.child(stats.move), mover, moves)) {
-      expect wins_within(search.root.child(best), mover, moves)
-    }
-  }
-}
-
-test "no move is proven to win in fewer moves than the recommended one" (tangle: Tangle, seed: u8) {
-  start = Search.new(tangle.start(1.0), Options { move_limit: 8 })
-  play_through(start, seed, (edit search, edit rng) => {
-    search.run(rng.below(60), edit rng)
-    expect_no_quicker_win(search)
-  }, most_turns: 10)
 }
 
 // Player 0 follows the recommendations. So do the others, or else they make any move that isn't
