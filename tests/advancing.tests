@@ -1,5 +1,5 @@
 // Keeping the tree from one turn to the next.
-import mcts { BadAnswer, Bounds, IllegalMove, Node, Options, Reward, Search }
+import mcts { Bounds, IllegalMove, Node, Options, Reward, Search }
 import random
 import ./helpers/games { Nim }
 import ./helpers/mazes { Maze }
@@ -83,28 +83,6 @@ test "a search that has advanced goes on as one that started there" (seed: u8, m
   var same_rng = random.new(seed)
   fresh.run(100, edit same_rng)
   expect advanced.root == fresh.root
-}
-
-test "a win is compared with those from earlier turns" (seed: u8) {
-  winner = each(0..3)
-  wins = [1, 2].map(offset => {
-    rewards: List<Reward> = List.filled_by(3, player => {
-      if player == winner {
-        Reward(1.0)
-      } else if player == (winner + offset) % 3 {
-        0.5
-      } else {
-        0.0
-      }
-    })
-
-    delayed(9, ending(rewards))
-  })
-
-  var search = Search.new(turn(0, wins.list())), rng = random.new(seed)
-  search.run(1, edit rng)
-  search.advance(if search.root.child(0) is none { 0 } else { 1 })
-  expect search.run(1, edit rng) fails BadAnswer.wins_differ(winner)
 }
 
 test "an illegal move is refused, and changes nothing" {

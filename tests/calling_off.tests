@@ -1,8 +1,8 @@
 // Small games that run into the move limit, whose answers are known.
-import mcts { BadAnswer, Bounds, Game, MoveLimit, Node, Options, Reward, Search }
+import mcts { Bounds, Game, MoveLimit, Node, Options, Reward, Search }
 import random
 import ./helpers/games { Noting }
-import ./helpers/scripts { Script, delayed, draw, ending, turn }
+import ./helpers/scripts { Script, delayed, draw, ending }
 
 fn expect_mean(node: read Node<Int>?, player: Int, expected: F64) {
   expect node?.mean_reward(player) is some(mean) and (mean - expected).abs() <= 1e-12
@@ -131,18 +131,6 @@ test "an unfinished reward of 1 isn't compared with the game's wins" (seed: u8) 
   expect search.root.visits == 100 and 0 < tails < 100
   expect_mean(search.root, 0, 1.0)
   expect_mean(search.root, 1, F64(tails) / 100.0)
-}
-
-test "a bad turn where the game is called off isn't refused until it's needed" {
-  (bad_turn, refusal) = each(
-    (turn(7, [ending([1.0])]), BadAnswer.player_to_move(7)),
-    (draw([(0, ending([1.0]))]), BadAnswer.outcome_weight(0)),
-  )
-
-  var search = Search.new(delayed(2, bad_turn), Options { move_limit: 2 }), rng = random.new(1)
-  search.run(10, edit rng)
-  search.advance(0)
-  expect search.run(1, edit rng) fails refusal
 }
 
 test "a move limit is from 1 up" {

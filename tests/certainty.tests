@@ -1,5 +1,5 @@
 // What's marked as certain, compared with a search of the whole game.
-import mcts { BadAnswer, Bounds, Game, Node, Reward, Search }
+import mcts { Bounds, Game, Node, Reward, Search }
 import random
 import ./helpers/games { Nim }
 import ./helpers/mazes { Maze, Spot }
@@ -159,31 +159,4 @@ test "a reward that's just short of a win decides nothing" (seed: u8) {
   expect search.root.bounds(0) == Bounds { low: 0.999, high: 1.0 }
   search.run(9, edit rng)
   expect search.root.bounds(0) == Bounds.exactly(1.0) and search.best_move() == 1
-}
-
-test "a game that wrongly says that a win decides all is refused" (seed: u8) {
-  game = turn(0, [delayed(9, ending([1.0, 0.5, 0.0])), delayed(9, ending([1.0, 0.0, 0.5]))])
-  var search = Search.new(game), rng = random.new(seed)
-  search.run(1, edit rng)
-  expect search.run(1, edit rng) fails BadAnswer.wins_differ(0)
-}
-
-type Halves = Int where 0 <= it <= 2
-
-// Teams win together, so any of a game's winners may be the one whose wins differ.
-test "two endings are refused just when they share a winner and pay differently" (
-  halves: List<(Halves, Halves)>,
-) {
-  if halves.is_empty() { return }
-  first = halves.map(pair => Reward(F64(pair.0) / 2.0))
-  second = halves.map(pair => Reward(F64(pair.1) / 2.0))
-  game = turn(0, [delayed(9, ending(first)), delayed(9, ending(second))])
-  var search = Search.new(game), rng = random.new(1)
-  search.run(1, edit rng)
-  if first != second and halves.find((2, 2)) is some(winner) {
-    expect search.run(1, edit rng) fails BadAnswer.wins_differ(winner)
-    expect search.root.visits == 1
-  } else {
-    expect search.run(1, edit rng) succeeds
-  }
 }

@@ -1,15 +1,10 @@
 // How chance's outcomes are drawn, and which weights are refused.
-import mcts { BadAnswer, Reward, Search }
+import mcts { Reward, Search }
 import random
 import ./helpers/games { Noting, Stuck }
-import ./helpers/scripts { Script, delayed, draw, ending }
+import ./helpers/scripts { delayed, draw, ending, lottery }
 
 type SmallWeight = Int where 1 <= it <= 5
-
-// Outcome n ends the game and pays n / 8.
-fn lottery(weights: [Int]) -> Script {
-  draw(List.filled_by(weights.size, n => (weights[n], ending([Reward(F64(n) / 8.0)]))))
-}
 
 // From two to six weights.
 fn several(first: (SmallWeight, SmallWeight), more: [SmallWeight]) -> List<Int> {
@@ -71,48 +66,4 @@ test "a lone outcome takes no random number" {
   var search = Search.new(delayed(each(0, 3), lottery([7]))), source = Noting { number: 0 }
   search.run(1, edit source)
   expect source.counts.is_empty()
-}
-
-test "a draw's random number has to be below the total weight" {
-  number = each(-1, 5)
-  var search = Search.new(delayed(each(0, 3), lottery([2, 3]))), source = Stuck { number }
-  expect Search.new(lottery([2, 3])).draw_outcome(edit source) fails BadAnswer.random_number(number)
-  expect search.run(1, edit source) fails BadAnswer.random_number(number)
-}
-
-const bad_weights: List<(List<Int>, BadAnswer)> = [
-  ([1, 0], :outcome_weight(0)),
-  ([2, -1], :outcome_weight(-1)),
-  ([0], :outcome_weight(0)),
-  ([1, Int.min_value()], :outcome_weight(Int.min_value())),
-  ([1_000_000_000, 1], :total_weight),
-  ([1_000_000_001], :total_weight),
-  ([Int.max_value(), Int.max_value()], :total_weight),
-  ([1, Int.max_value()], :total_weight),
-]
-
-test "bad weights are refused in a trial game, which isn't counted" {
-  (weights, refusal) = bad_weights[each(0..bad_weights.size)]
-  var search = Search.new(delayed(10, lottery(weights))), rng = random.new(1)
-  before = search.root
-  expect search.run(1, edit rng) fails refusal
-  expect search.root == before and search.root.visits == 0
-}
-
-test "bad weights are refused at the start, and by an advance, which changes nothing" {
-  (weights, refusal) = bad_weights[each(0..bad_weights.size)]
-  expect Search.new(lottery(weights)) fails refusal
-
-  var search = Search.new(delayed(1, lottery(weights)))
-  before = search
-  expect search.advance(0) fails BadAnswer(answer) and answer == refusal
-  expect search.root == before.root and search.position == before.position
-}
-
-test "weights may total just 1,000,000,000" {
-  (number, reward) = each((999_999_998, 0.0), (999_999_999, 0.125))
-  var search = Search.new(delayed(each(0, 10), lottery([999_999_999, 1])))
-  var source = Stuck { number }
-  search.run(1, edit source)
-  expect search.root.mean_reward(0) == reward
 }

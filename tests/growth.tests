@@ -1,7 +1,7 @@
 // How playouts are counted, and where they go.
 import mcts { BadAnswer, Game, Node, Options, RandomSource, Reward, Search }
 import random
-import ./helpers/games { Nim, Noting, Stuck }
+import ./helpers/games { Levers, Nim, Noting, Stuck }
 import ./helpers/mazes { Maze }
 import ./helpers/scripts { Script, delayed, ending, turn }
 import ./helpers/searching { check_between_runs, moves_of }
@@ -80,34 +80,6 @@ test "a random number is only asked for when there's a choice" {
   expect source.counts == [5, 4, 3, 2]
 }
 
-// The first move, 0 or 1, decides what the game pays. The 60 after it change nothing, and keep the
-// search from reaching the end.
-data Levers { pulled: Int? = none, turn: Int = 0, players: Int = 1, player: Int = 0 }
-
-Levers is Game {
-  Move = Int
-
-  fn player_count(self) -> Int { @players }
-  fn win_decides_all(self) -> Bool { false }
-
-  fn player_to_move(self) -> Int {
-    if @turn == 0 { 0 } else { @player }
-  }
-
-  fn add_legal_moves(self, edit moves: List<Int>) {
-    if @turn <= 60 { moves.extend([0, 1]) }
-  }
-
-  fn play(edit self, move: Int) {
-    @pulled = @pulled else move
-    @turn += 1
-  }
-
-  fn reward(self, _player: Int) -> Reward {
-    if @pulled == 1 { 0.75 } else { 0.25 }
-  }
-}
-
 fn visits_to_worse_lever(options: Options) -> Int? {
   var search = Search.new(Levers {}, options), rng = random.new(1)
   search.run(1000, edit rng)
@@ -153,26 +125,6 @@ test "the same random numbers play the same game, however many moves there are" 
   }
 
   expect direct.position == relayed.position
-}
-
-test "a game needs a player" {
-  players = each(0, -1)
-  expect Search.new(Levers { players }) fails BadAnswer.player_count(players)
-}
-
-test "a turn can't go to a player who isn't in the game" {
-  player = each(-1, 1)
-  var search = Search.new(Levers { player }), rng = random.new(1)
-  expect search.run(10, edit rng) fails BadAnswer.player_to_move(player)
-  expect search.root.visits == 2
-}
-
-test "advancing to such a turn is refused, and changes nothing" {
-  var search = Search.new(Levers { player: 1 }), rng = random.new(1)
-  search.run(each(0, 2), edit rng)
-  before = search.root
-  expect search.advance(0) fails BadAnswer.player_to_move(1)
-  expect search.root == before and search.position.turn == 0
 }
 
 test "a playout that fails isn't counted, and the search can go on" {

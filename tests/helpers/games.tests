@@ -47,3 +47,31 @@ pub Noting is RandomSource {
     @number
   }
 }
+
+// The first move, 0 or 1, decides what the game pays. The 60 after it change nothing, and keep the
+// search from reaching the end.
+pub data Levers { pulled: Int? = none, turn: Int = 0, players: Int = 1, player: Int = 0 }
+
+pub Levers is Game {
+  Move = Int
+
+  fn player_count(self) -> Int { @players }
+  fn win_decides_all(self) -> Bool { false }
+
+  fn player_to_move(self) -> Int {
+    if @turn == 0 { 0 } else { @player }
+  }
+
+  fn add_legal_moves(self, edit moves: List<Int>) {
+    if @turn <= 60 { moves.extend([0, 1]) }
+  }
+
+  fn play(edit self, move: Int) {
+    @pulled = @pulled else move
+    @turn += 1
+  }
+
+  fn reward(self, _player: Int) -> Reward {
+    if @pulled == 1 { 0.75 } else { 0.25 }
+  }
+}

@@ -83,6 +83,11 @@ pub fn room(side: Int, reward: Reward) -> Script {
   circling(squares + [ending([reward])])
 }
 
+// Outcome n ends the game and pays n / 8.
+pub fn lottery(weights: [Int]) -> Script {
+  draw(List.filled_by(weights.size, n => (weights[n], ending([Reward(F64(n) / 8.0)]))))
+}
+
 pub Script is Game {
   Move = Int
 
