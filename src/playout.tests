@@ -1,5 +1,6 @@
 import random
-import ../tests/helpers/games { Nim, Stuck }
+import ../tests/helpers/games { Nim }
+import ../tests/helpers/sources { Stuck }
 
 test "a playout follows the random numbers to the end, and pays every player" {
   var playout = Playout.new(Nim { stones: 5, players: 3 }, 3, none, 0.5)

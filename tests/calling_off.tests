@@ -1,8 +1,8 @@
 // Small games that run into the move limit, whose answers are known.
 import mcts { Bounds, Game, MoveLimit, Node, Options, Reward, Search }
 import random
-import ./helpers/games { Noting }
 import ./helpers/scripts { Script, delayed, draw, ending }
+import ./helpers/sources { Noting }
 
 fn expect_mean(node: read Node<Int>?, player: Int, expected: F64) {
   expect node?.mean_reward(player) is some(mean) and (mean - expected).abs() <= 1e-12

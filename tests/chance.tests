@@ -1,8 +1,10 @@
 // Small games of chance, whose answers are known.
-import mcts { Bounds, Game, IllegalMove, Node, RandomSource, Reward, Search, Turn }
+import mcts { Bounds, IllegalMove, Node, Reward, Search, Turn }
 import random
-import ./helpers/games { Stuck }
+import ./helpers/games { Detour, Throw }
 import ./helpers/scripts { Script, delayed, draw, ending, turn }
+import ./helpers/searching { searched }
+import ./helpers/sources { Listed, Stuck }
 
 fn expect_bounds(node: Node<Int>, player: Int, low: F64, high: F64) {
   bounds = node.bounds(player)
@@ -20,29 +22,6 @@ test "a die is weighed against a sure reward" (seed: u8) {
   expect_bounds(search.root, 0, value, value)
 }
 
-// One throw of two dice. Player 0 wins on 7 or 11, and player 1 otherwise.
-data Throw { total: Int? = none }
-
-Throw is Game {
-  Move = Int
-
-  fn player_count(self) -> Int { 2 }
-  fn player_to_move(self) -> Int { panic("no player has a turn") }
-  fn is_chance_turn(self) -> Bool { true }
-  fn outcome_weight(self, total: Int) -> Int { 6 - (total - 7).abs() }
-  fn play(edit self, total: Int) { @total = total }
-  fn win_decides_all(self) -> Bool { true }
-
-  fn add_legal_moves(self, edit moves: List<Int>) {
-    if @total is not none { return }
-    for total in 2..=12 { moves.push(total) }
-  }
-
-  fn reward(self, player: Int) -> Reward {
-    if (@total == 7 or @total == 11) == (player == 0) { 1.0 } else { 0.0 }
-  }
-}
-
 test "at chance's turn, outcomes are listed by their odds, and none is recommended" {
   var search = Search.new(Throw {}), rng = random.new(1)
   search.run(each(0, 1, 20, 2000), edit rng)
@@ -54,16 +33,6 @@ test "at chance's turn, outcomes are listed by their odds, and none is recommend
     expect stats.visits == (search.root.child(stats.move)?.visits else 0)
     expect stats.mean_reward is none and stats.bounds == Bounds { low: 0.0, high: 1.0 }
   }
-}
-
-test "outcomes are drawn fairly for self-play, which leaves the search as it was" {
-  search = Search.new(Throw {})
-  var rng = random.new(1), sevens = 0
-  for _ in 0..36_000 {
-    if search.draw_outcome(edit rng) == 7 { sevens += 1 }
-  }
-
-  expect 5700 <= sevens <= 6300 and search.root.visits == 0
 }
 
 test "one throw proves only its own share" {
@@ -92,13 +61,6 @@ test "a thousand wins don't prove a win" {
   expect search.root.visits == 1000 and search.root.mean_reward(0) == 1.0
   expect_bounds(search.root, 0, 0.999999999, 1.0)
   expect not search.root.is_solved()
-}
-
-// Gives the numbers in a list, in order.
-data Listed { numbers: List<Int> }
-
-Listed is RandomSource {
-  fn number_below(edit self, _count: Size) -> Int { @numbers.remove(0) }
 }
 
 test "a loss that's too unlikely for a float still keeps the value below 1" {
@@ -152,47 +114,8 @@ test "an untried outcome that's too unlikely to show in a float doesn't keep a p
   expect search.root.child(0) is some(rare) and not rare.is_solved()
 }
 
-// Outcome 0 has weight 3, and ends the game with nothing. Outcome 1 has weight 1, and pays 0.8
-// after forty choices between two moves.
-data Detour { drawn: Int? = none, choices: Int = 0 }
-
-Detour is Game {
-  Move = Int
-
-  fn player_count(self) -> Int { 1 }
-  fn player_to_move(self) -> Int { 0 }
-  fn is_chance_turn(self) -> Bool { @drawn is none }
-  fn outcome_weight(self, outcome: Int) -> Int { [3, 1][outcome] }
-
-  fn reward(self, _player: Int) -> Reward {
-    if @drawn == 0 { 0.0 } else { 0.8 }
-  }
-
-  fn win_decides_all(self) -> Bool { true }
-
-  fn add_legal_moves(self, edit moves: List<Int>) {
-    if @drawn != 0 and @choices < 40 { moves.extend([0, 1]) }
-  }
-
-  fn play(edit self, move: Int) {
-    if @drawn is none { @drawn = move } else { @choices += 1 }
-  }
-}
-
-fn searched_detour() -> Search<Detour> {
-  var search = Search.new(Detour {}), rng = random.new(1)
-  search.run(10_000, edit rng)
-  search
-}
-
-test "a solved outcome goes on getting its share of the playouts" {
-  root = searched_detour().root
-  expect root.child(0) is some(ending) and ending.is_solved() and 7300 <= ending.visits <= 7700
-  expect root.mean_reward(0) is some(mean) and 0.18 <= mean <= 0.22
-}
-
 test "advancing by an outcome keeps its tree, and one that isn't listed is illegal" {
-  var search = searched_detour()
+  var search = searched(Detour {}, 10_000, 1)
   before = search.root
   expect search.advance(2) fails IllegalMove {}
   expect search.root == before and search.position == Detour {}

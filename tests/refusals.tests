@@ -1,8 +1,9 @@
 // The answers from a game or a random source that are refused, and what a refusal leaves behind.
 import mcts { BadAnswer, Game, Options, Reward, Search }
 import random
-import ./helpers/games { Levers, Stuck }
+import ./helpers/games { Levers }
 import ./helpers/scripts { delayed, draw, ending, lottery, turn }
+import ./helpers/sources { Stuck }
 
 test "a game needs a player" {
   players = each(0, -1)

@@ -1,11 +1,11 @@
 // Where each playout goes, and what it counts for on the way back.
 import mcts { Bounds, Node, Options, Search }
 import random
-import ./helpers/games { Stuck }
 import ./helpers/mazes { Maze, Spot }
 import ./helpers/models { endings }
 import ./helpers/scripts { Script, delayed, ending, turn }
 import ./helpers/searching { play_through }
+import ./helpers/sources { Stuck }
 
 // Player 2 gets the same from both of its best moves, which leaves player 1's reward open for good.
 // Player 0 gets 0.25 from them, and 0.9 from the blunders, which come first.
