@@ -126,16 +126,6 @@ test "with enough playouts, a reward that no tie can change is proven" (maze: Ma
   }
 }
 
-test "an opponent with a draw in hand doesn't seem to lose" (seed: u8) {
-  reply = turn(1, [ending([0.5, 0.5]), delayed(60, ending([1.0, 0.0]))])
-  var search = Search.new(turn(0, [reply])), rng = random.new(seed)
-  search.run(50, edit rng)
-  expect search.root.child(0)?.child(0)?.visits == 1
-
-  // Only the first playout, and the first try of the losing reply, can have counted as wins.
-  expect search.moves()[0].mean_reward is some(mean) and [0.5, 0.51, 0.52].has(mean)
-}
-
 test "a solved game is played perfectly, to the end of its expected line" (maze: Maze, seed: u8) {
   var search = Search.new(maze.start()), rng = random.new(seed), spot = maze.start()
   search.run(400, edit rng)

@@ -1,11 +1,32 @@
 // Where each playout goes, and what it counts for on the way back.
 import mcts { Bounds, Node, Options, Search }
 import random
-import ./helpers/mazes { Maze, Spot }
+import ./helpers/games { Levers, Nim }
+import ./helpers/mazes { Gamble, Maze, Spot }
 import ./helpers/models { endings }
-import ./helpers/scripts { Script, delayed, ending, turn }
-import ./helpers/searching { play_through }
-import ./helpers/sources { Stuck }
+import ./helpers/scripts { Script, delayed, draw, ending, lock, long_game, turn }
+import ./helpers/searching { play_through, searched }
+import ./helpers/sources { Listed, Stuck }
+
+test "every move is tried before any is tried twice" (seed: u8) {
+  var search = Search.new(Nim { stones: 40 }), rng = random.new(seed)
+  search.run(3, edit rng)
+  expect [1, 2, 3].all(move => search.root.child(move)?.visits == 1)
+}
+
+fn visits_to_worse_lever(options: Options) -> Int? {
+  var search = Search.new(Levers {}, options), rng = random.new(1)
+  search.run(1000, edit rng)
+  expect search.root.child(0)?.mean_reward(0) == 0.25
+  expect search.root.child(1)?.mean_reward(0) == 0.75
+  search.root.child(0)?.visits
+}
+
+test "the promising move gets most visits, and the other isn't forgotten" {
+  // UCB1 keeps the two scores level: 0.25 + sqrt(ln 1000 / n) = 0.75 + sqrt(ln 1000 / (1000 - n)).
+  expect visits_to_worse_lever(Options {}) == 21
+  expect visits_to_worse_lever(Options { exploration: 0.0 }) == 1
+}
 
 // Player 2 gets the same from both of its best moves, which leaves player 1's reward open for good.
 // Player 0 gets 0.25 from them, and 0.9 from the blunders, which come first.
@@ -30,6 +51,68 @@ test "a move stops looking promising once it's proven to pay less than its mean"
   search.run(60, edit in_order)
   expect search.root.child(0)?.mean_reward(0) is some(mean) and mean > 0.5
   expect search.root.child(0)?.visits == 11
+}
+
+// Player 1 picks one of two endings, which only differ for player 2.
+fn settlement() -> Script { turn(1, [ending([0.6, 0.3, 0.1]), ending([0.6, 0.3, 0.0])]) }
+
+test "another player's tie doesn't hide a forced win" {
+  forced_win = lock(0, 10, ending([1.0, 0.0, 0.0]), ending([0.0, 0.5, 0.5]))
+  search = searched(turn(0, [settlement(), forced_win]), 1000, each(1..=10))
+  expect search.best_move() == 1 and search.root.child(1)?.bounds(0) == Bounds.exactly(1.0)
+}
+
+// Follows one playout down the tree, by the visits that it added.
+fn expect_no_waste(before: Node<Int>, after: Node<Int>) {
+  moves = before.move_stats()
+  taken =
+    moves.first_where(stats => (after.child(stats.move)?.visits else 0) > stats.visits) else return
+  if before.turn() is some(:player(_)) and taken.bounds.low == taken.bounds.high {
+    expect moves.all(other => other.bounds.high <= taken.bounds.high)
+  }
+
+  expect_no_waste(before.child(taken.move) else return, after.child(taken.move) else return)
+}
+
+test "no playout goes to a move that's certain for the mover, while another could pay it more" (
+  maze: Maze,
+  seed: u8,
+) {
+  // Ties are commonest where each player's reward has nothing to do with the others'.
+  spot = each(maze, Maze { ..maze, players: 3, depth: 4, payment: :independent }).start()
+  var plain = Search.new(spot), lucky = Search.new(Gamble { spot }), rng = random.new(seed)
+  for _ in 0..80 {
+    (plain_before, lucky_before) = (plain.root, lucky.root)
+    plain.run(1, edit rng)
+    lucky.run(1, edit rng)
+    expect_no_waste(plain_before, plain.root)
+    expect_no_waste(lucky_before, lucky.root)
+  }
+}
+
+test "a player is expected to settle, though the playouts go to a move that pays it less" {
+  settle_or_play = turn(0, [settlement(), long_game([0.0, 0.9, 0.0])])
+  quit_or_go_on = turn(1, [ending([0.0, 0.4, 0.0]), settle_or_play])
+  expect searched(quit_or_go_on, 1000, each(1..=10)).best_move() == 0
+}
+
+test "an opponent with a draw in hand doesn't seem to lose" (seed: u8) {
+  reply = turn(1, [ending([0.5, 0.5]), delayed(60, ending([1.0, 0.0]))])
+  var search = Search.new(turn(0, [reply])), rng = random.new(seed)
+  search.run(50, edit rng)
+  expect search.root.child(0)?.child(0)?.visits == 1
+
+  // Only the first playout, and the first try of the losing reply, can have counted as wins.
+  expect search.moves()[0].mean_reward is some(mean) and [0.5, 0.51, 0.52].has(mean)
+}
+
+test "a playout counts for what was drawn, though a solved outcome pays more" {
+  game = draw([(1, ending([0.5])), (1, delayed(9, ending([0.0]))), (2, ending([0.75]))])
+  var search = Search.new(game), source = Listed { numbers: [0, 2, 1, 1] }
+
+  // The floor here is then 0.5, which is just what the first outcome pays.
+  search.run(4, edit source)
+  expect search.root.bounds(0).low == 0.5 and search.root.mean_reward(0) == 1.25 / 4.0
 }
 
 // The rest of this file states the rules of one playout in terms of what a user can read, and

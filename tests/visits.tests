@@ -1,7 +1,7 @@
-// How playouts are counted, and where they go.
-import mcts { BadAnswer, Game, Node, Options, Search }
+// A node's visits equal its children's visits plus the playouts that stopped there.
+import mcts { BadAnswer, Game, Node, Search }
 import random
-import ./helpers/games { Levers, Nim }
+import ./helpers/games { Nim }
 import ./helpers/mazes { Maze }
 import ./helpers/searching { check_between_runs, moves_of }
 import ./helpers/sources { Stuck }
@@ -39,26 +39,6 @@ test "each node's visits are its children's plus those that stopped there" (
 test "visits add up all through a game, with or without chance" (maze: Maze, seed: u8) {
   check_between_runs(maze.start(), seed, search => expect_counts_agree(search))
   check_between_runs(maze.gamble(), seed, search => expect_counts_agree(search))
-}
-
-test "every move is tried before any is tried twice" (seed: u8) {
-  var search = Search.new(Nim { stones: 40 }), rng = random.new(seed)
-  search.run(3, edit rng)
-  expect [1, 2, 3].all(move => search.root.child(move)?.visits == 1)
-}
-
-fn visits_to_worse_lever(options: Options) -> Int? {
-  var search = Search.new(Levers {}, options), rng = random.new(1)
-  search.run(1000, edit rng)
-  expect search.root.child(0)?.mean_reward(0) == 0.25
-  expect search.root.child(1)?.mean_reward(0) == 0.75
-  search.root.child(0)?.visits
-}
-
-test "the promising move gets most visits, and the other isn't forgotten" {
-  // UCB1 keeps the two scores level: 0.25 + sqrt(ln 1000 / n) = 0.75 + sqrt(ln 1000 / (1000 - n)).
-  expect visits_to_worse_lever(Options {}) == 21
-  expect visits_to_worse_lever(Options { exploration: 0.0 }) == 1
 }
 
 test "a playout that fails isn't counted, and the search can go on" {
