@@ -2,7 +2,6 @@
 import mcts { Bounds, IllegalMove, Node, Options, Reward, Search }
 import random
 import ./helpers/games { Nim }
-import ./helpers/mazes { Maze }
 import ./helpers/scripts { Script, delayed, ending, turn }
 
 type Take = Int where 1 <= it <= 3
@@ -26,27 +25,6 @@ test "advancing keeps the child's statistics" (seed: u8, turns: List<(u8, Take)>
     expect search.position.stones == stones - move
     expect search.moves().size == min(3, stones - move)
   }
-}
-
-test "the rest of the expected line still stands after its first move" (seed: u8) {
-  var search = Search.new(Nim { stones: 12 }), rng = random.new(seed)
-  search.run(300, edit rng)
-  line = search.expected_line()
-  search.advance(line[0])
-  expect search.expected_line() == line[1..]
-}
-
-test "the expected line is what the search would go on to play" (maze: Maze, seed: u8) {
-  options = Options { losing_reward: each(Reward(0.0), Reward(0.5)) }
-  var search = Search.new(maze.start(), options), rng = random.new(seed)
-  search.run(rng.below(40), edit rng)
-  for move in search.expected_line() {
-    expect search.best_move() == move
-    search.advance(move)
-  }
-
-  // It only stops where no playout has gone further.
-  expect search.root.visits == search.root.stopped
 }
 
 // Move 0 is soon proven to pay 0.4. Move 1 pays less, but that takes long to prove.

@@ -126,14 +126,6 @@ test "with enough playouts, a reward that no tie can change is proven" (maze: Ma
   }
 }
 
-test "a solved game is played perfectly, to the end of its expected line" (maze: Maze, seed: u8) {
-  var search = Search.new(maze.start()), rng = random.new(seed), spot = maze.start()
-  search.run(400, edit rng)
-  if not search.root.is_solved() { return }
-  for move in search.expected_line() { spot = spot.after(move) }
-  expect spot.moves().is_empty() and best_endings(spot) == best_endings(maze.start())
-}
-
 test "one winning move solves a position, however deep the others go" (seed: u8) {
   long_way = delayed(60, ending([0.0, 1.0]))
   game = turn(0, [long_way, ending([1.0, 0.0]), long_way])

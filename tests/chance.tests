@@ -1,8 +1,8 @@
 // Small games of chance, whose answers are known.
-import mcts { Bounds, IllegalMove, Node, Reward, Search, Turn }
+import mcts { Bounds, IllegalMove, Node, Reward, Search }
 import random
 import ./helpers/games { Detour, Throw }
-import ./helpers/scripts { Script, delayed, draw, ending, turn }
+import ./helpers/scripts { Script, coin_or_split, draw, ending, turn }
 import ./helpers/searching { searched }
 import ./helpers/sources { Listed, Stuck }
 
@@ -20,19 +20,6 @@ test "a die is weighed against a sure reward" (seed: u8) {
   search.run(1000, edit rng)
   expect search.root.is_solved() and search.best_move() == best
   expect_bounds(search.root, 0, value, value)
-}
-
-test "at chance's turn, outcomes are listed by their odds, and none is recommended" {
-  var search = Search.new(Throw {}), rng = random.new(1)
-  search.run(each(0, 1, 20, 2000), edit rng)
-  expect search.root.turn() == Turn.chance and search.best_move() is none
-  expect search.expected_line() == [7]
-  expect search.moves().map(stats => stats.move).sorted() == List.filled_by(11, n => n + 2)
-  for stats in search.moves() {
-    expect stats.probability == F64([1, 2, 3, 4, 5, 6, 5, 4, 3, 2, 1][stats.move - 2]) / 36.0
-    expect stats.visits == (search.root.child(stats.move)?.visits else 0)
-    expect stats.mean_reward is none and stats.bounds == Bounds { low: 0.0, high: 1.0 }
-  }
 }
 
 test "one throw proves only its own share" {
@@ -123,11 +110,6 @@ test "advancing by an outcome keeps its tree, and one that isn't listed is illeg
   expect before.child(1) == search.root and search.root.visits > 2000
 }
 
-fn coin_or_split() -> Script {
-  coin = draw([(1, ending([1.0, 0.0, 0.0])), (1, ending([0.0, 0.0, 1.0]))])
-  turn(0, [ending([0.5, 0.5, 0.0]), coin])
-}
-
 test "a tie between a coin and a sure reward leaves the other players in doubt" (seed: u8) {
   var search = Search.new(coin_or_split()), rng = random.new(seed)
   search.run(1000, edit rng)
@@ -138,31 +120,4 @@ test "a tie between a coin and a sure reward leaves the other players in doubt" 
   expect search.root.is_solved()
   expect [0, 1, 2].map(player => F64(search.root.bounds(player).low)) == [0.5, 0.0, 0.5]
   expect search.expected_line() == [0]
-}
-
-test "the expected line passes through chance by the likeliest outcome, however few visits it has" {
-  reply = turn(0, [ending([0.25]), ending([0.75])])
-  luck = draw([(1, ending([0.0])), (3, reply), (3, ending([0.5]))])
-  var search = Search.new(delayed(1, luck)), third = Stuck { number: 6 }, rng = random.new(1)
-  search.run(1, edit third)
-  expect search.expected_line() == [0]
-  search.run(9, edit third)
-  expect search.expected_line() == [0, 1]
-  search.run(1000, edit rng)
-  expect search.expected_line() == [0, 1, 1]
-}
-
-test "a node says whose turn it is, once its moves are known" {
-  var search = Search.new(coin_or_split()), source = Listed { numbers: [0, 0, 0] }
-  expect search.root.turn() == Turn.player(0)
-  search.run(2, edit source)
-  expect search.root.child(0)?.turn() == Turn.game_over
-  expect search.root.child(1) is some(coin) and coin.turn() is none
-  search.run(1, edit source)
-  expect search.root.child(1)?.turn() == Turn.chance
-
-  search.advance(1)
-  expect search.root.turn() == Turn.chance
-  search.advance(each(0, 1))
-  expect search.root.turn() == Turn.game_over
 }

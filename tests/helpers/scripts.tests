@@ -88,6 +88,12 @@ pub fn lottery(weights: [Int]) -> Script {
   draw(List.filled_by(weights.size, n => (weights[n], ending([Reward(F64(n) / 8.0)]))))
 }
 
+// Player 0 shares the prize with player 1, or tosses a coin with player 2 for all of it.
+pub fn coin_or_split() -> Script {
+  coin = draw([(1, ending([1.0, 0.0, 0.0])), (1, ending([0.0, 0.0, 1.0]))])
+  turn(0, [ending([0.5, 0.5, 0.0]), coin])
+}
+
 pub Script is Game {
   Move = Int
 
