@@ -1,8 +1,9 @@
 // Keeping the tree from one turn to the next.
 import mcts { Bounds, IllegalMove, Node, Options, Reward, Search }
 import random
-import ./helpers/games { Nim }
+import ./helpers/games { Detour, Nim }
 import ./helpers/scripts { Script, delayed, ending, turn }
+import ./helpers/searching { searched }
 
 type Take = Int where 1 <= it <= 3
 
@@ -76,4 +77,13 @@ test "there's no move to make after the last" {
   search.advance(1)
   expect search.best_move() is none
   expect search.advance(1) fails IllegalMove {}
+}
+
+test "advancing by an outcome keeps its tree, and one that isn't listed is illegal" {
+  var search = searched(Detour {}, 10_000, 1)
+  before = search.root
+  expect search.advance(2) fails IllegalMove {}
+  expect search.root == before and search.position == Detour {}
+  search.advance(1)
+  expect before.child(1) == search.root and search.root.visits > 2000
 }

@@ -1,4 +1,4 @@
-// What's marked as certain, compared with a search of the whole game.
+// What the search proves in games without chance, and that it's never wrong.
 import mcts { Bounds, Game, Node, Reward, Search }
 import random
 import ./helpers/games { Nim }
