@@ -1,5 +1,5 @@
 // Grows trees that are much larger, deeper and wider than those of the other tests.
-import mcts { Game, Options, Reward, Search }
+import mcts { BadAnswer, Game, Options, Reward, Search }
 import random
 import ../demo/connect_four { Board }
 
@@ -28,7 +28,8 @@ Corridor is Game {
   }
 }
 
-// One player may stop for a reward by any of the moves below `exits`, or wait and choose again.
+// Player 0 may stop by any of the moves below `exits`, or wait and choose again. Player 1 never has
+// a turn, and gets the same reward.
 data Lobby { reward: Reward, exits: Int = 1, is_over: Bool = false }
 
 Lobby is Game {
@@ -46,62 +47,70 @@ Lobby is Game {
   }
 }
 
-fn check(holds: Bool, what: Str, start: MonotonicTime) {
-  if not holds { panic("failed: {what}") }
+fn searched<G: Game>(position: G, playouts: Size, options: Options = Options {}) -> Search<G> {
+  var search = Search.new(position, options), rng = random.new(1)
+  search.run(playouts, edit rng)
+  search
+}
+
+fn counts_a_million_playouts() -> Bool {
+  searched(Board.new(2), 1_000_000).moves().sum(stats => stats.visits) == 1_000_000
+}
+
+fn solves_a_deep_game(is_drawn: Bool) -> Bool {
+  search = searched(Corridor { length: 10_000, width: 1, is_drawn }, 10_000)
+  search.root.is_solved() and search.expected_line().size == 10_000
+}
+
+fn solves_a_wide_turn() -> Bool {
+  search = searched(Corridor { length: 1, width: 10_000 }, 10_000)
+  search.root.is_solved() and search.best_move() == 9_999
+}
+
+fn solves_a_wide_draw() -> Bool {
+  search = searched(Corridor { length: 1, width: 10_000, is_drawn: true }, 1_000_000)
+  search.root.is_solved() and (search.root.bounds(0).low - 0.49995).abs() <= 1e-12
+}
+
+fn grows_to_the_move_limit() -> Bool {
+  endless = Corridor { length: Int.max_value(), width: 1 }
+  search = searched(endless, 11_000, Options { move_limit: 10_000 })
+  search.root.visits == 11_000 and search.expected_line().size == 10_000
+}
+
+fn calls_off_a_long_playout() -> Bool {
+  endless = Corridor { length: Int.max_value(), width: 2 }
+  searched(endless, 1, Options { move_limit: 100_000_000 }).root.mean_reward(0) == 0.5
+}
+
+fn takes_the_quickest_of_long_wins() -> Bool {
+  searched(Lobby { reward: 1.0 }, 20_000).expected_line() == [0]
+}
+
+fn takes_the_quickest_of_many_wins() -> Bool {
+  searched(Lobby { reward: 1.0, exits: 10_000 }, 10_100).best_move() is some(0..10_000)
+}
+
+fn loses_patience_in_a_deep_tree() -> Bool {
+  searched(Lobby { reward: 0.9 }, 20_000).expected_line().size == 51
+}
+
+// Runs a check, and prints how long it took.
+fn check(what: Str, holds: fn() -> Bool fails BadAnswer) {
+  start = Clock.monotonic()
+  if not holds() { panic("failed: {what}") }
   Console.print("{what}: {Clock.monotonic() - start}")
 }
 
 fn main() {
-  var rng = random.new(1), start = Clock.monotonic()
-  var large = Search.new(Board.new(2))
-  large.run(1_000_000, edit rng)
-  check(large.moves().sum(stats => stats.visits) == 1_000_000, "a million playouts", start)
-
-  start = Clock.monotonic()
-  var deep = Search.new(Corridor { length: 10_000, width: 1 })
-  deep.run(10_000, edit rng)
-  check(deep.root.is_solved() and deep.expected_line().size == 10_000, "10,000 moves deep", start)
-
-  start = Clock.monotonic()
-  var wide = Search.new(Corridor { length: 1, width: 10_000 })
-  wide.run(10_000, edit rng)
-  check(wide.root.is_solved() and wide.best_move() == 9_999, "10,000 moves wide", start)
-
-  start = Clock.monotonic()
-  deep = Search.new(Corridor { length: 10_000, width: 1, is_drawn: true })
-  deep.run(10_000, edit rng)
-  check(deep.root.is_solved() and deep.expected_line().size == 10_000, "10,000 draws deep", start)
-
-  start = Clock.monotonic()
-  wide = Search.new(Corridor { length: 1, width: 10_000, is_drawn: true })
-  wide.run(1_000_000, edit rng)
-  error = (wide.root.bounds(0).low - 0.49995).abs()
-  check(wide.root.is_solved() and error <= 1e-12, "10,000 outcomes wide", start)
-
-  start = Clock.monotonic()
-  deep = Search.new(Corridor { length: Int.max_value(), width: 1 }, Options { move_limit: 10_000 })
-  deep.run(11_000, edit rng)
-  is_at_limit = deep.root.visits == 11_000 and deep.expected_line().size == 10_000
-  check(is_at_limit, "a tree that reaches a limit of 10,000", start)
-
-  start = Clock.monotonic()
-  var long =
-    Search.new(Corridor { length: Int.max_value(), width: 2 }, Options { move_limit: 100_000_000 })
-  long.run(1, edit rng)
-  check(long.root.mean_reward(0) == 0.5, "a playout of 100,000,000 moves", start)
-
-  start = Clock.monotonic()
-  var lobby = Search.new(Lobby { reward: 1.0 })
-  lobby.run(20_000, edit rng)
-  check(lobby.expected_line() == [0], "the quickest win, of ways up to 10,000 moves long", start)
-
-  start = Clock.monotonic()
-  lobby = Search.new(Lobby { reward: 0.9 })
-  lobby.run(20_000, edit rng)
-  check(lobby.expected_line().size == 51, "patience, in a tree that's 10,000 moves deep", start)
-
-  start = Clock.monotonic()
-  lobby = Search.new(Lobby { reward: 1.0, exits: 10_000 })
-  lobby.run(10_100, edit rng)
-  check(lobby.best_move() is some(0..10_000), "the quickest of 10,000 wins", start)
+  check("a million playouts", counts_a_million_playouts)
+  check("10,000 moves deep", () => solves_a_deep_game(is_drawn: false))
+  check("10,000 draws deep", () => solves_a_deep_game(is_drawn: true))
+  check("10,000 moves wide", solves_a_wide_turn)
+  check("10,000 outcomes wide", solves_a_wide_draw)
+  check("a tree that reaches a limit of 10,000", grows_to_the_move_limit)
+  check("a playout of 100,000,000 moves", calls_off_a_long_playout)
+  check("the quickest win, of ways up to 10,000 moves long", takes_the_quickest_of_long_wins)
+  check("the quickest of 10,000 wins", takes_the_quickest_of_many_wins)
+  check("patience, in a tree that's 10,000 moves deep", loses_patience_in_a_deep_tree)
 }
