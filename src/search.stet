@@ -11,11 +11,11 @@ import ./patience { Patience }
 import ./playout { MoveLimit, Playout }
 import ./recommend { MoveStats, is_defensible, may_pass_over, recommend }
 
-type Weight = F64 where it >= 0.0 and it.is_finite()
+type Exploration = F64 where it >= 0.0 and it.is_finite()
 
 pub data Options {
   // How strongly neglected moves are favored over promising ones. This is UCB1's constant.
-  exploration: Weight = 1.0,
+  exploration: Exploration = 1.0,
   // The highest reward that counts as a loss. A move that's proven to pay no more than this is only
   // recommended if every move is. Raise it for a game in which a narrow loss pays more than a rout.
   losing_reward: Reward = 0.0,
