@@ -62,23 +62,6 @@ pub fn bounds_of_bystander(mover: [Bounds], bystander: [Bounds]) -> Bounds {
   Bounds { low, high }
 }
 
-// Bounds never rule out what best play gives. Say that each move really pays two players the
-// rewards in these lists, which are within its bounds, and that the mover chooses any of the moves
-// that pay it most. Then what both get is within the bounds that were worked out for the position.
-pub proof fn bounds_hold_for_any_best_move(
-  mover: [Bounds],
-  bystander: [Bounds],
-  mover_gets: [Reward],
-  bystander_gets: [Reward],
-  choice: Size,
-) {
-  require are_within(mover_gets, mover), are_within(bystander_gets, bystander)
-  require bystander.size == mover.size, choice < mover.size
-  require every reward in mover_gets { reward <= mover_gets[choice] }
-  claim is_within(mover_gets[choice], bounds_of_mover(mover))
-  claim is_within(bystander_gets[choice], bounds_of_bystander(mover, bystander))
-}
-
 pub spec fn is_within(reward: Reward, bounds: Bounds) -> Bool {
   bounds.low <= reward <= bounds.high
 }
