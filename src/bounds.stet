@@ -28,12 +28,18 @@ pub fn assured_reward(moves: [Bounds]) -> Reward {
   assured
 }
 
-// The bounds of the player whose turn it is, given its bounds after each move.
+// The bounds of the player whose turn it is, given its bounds after each move. It picks the move,
+// so it has the highest `low` and the highest `high` of any.
 pub fn bounds_of_mover(moves: [Bounds]) -> Bounds {
   require not moves.is_empty()
   claim never panics
 
-  Bounds { low: assured_reward(moves), high: bounds_of_bystander(moves, moves).high }
+  var high: Reward = 0.0
+  for move in moves {
+    if move.high > high { high = move.high }
+  }
+
+  Bounds { low: assured_reward(moves), high }
 }
 
 // The bounds of another player, who has to put up with any move that the mover might make. The two
