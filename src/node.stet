@@ -308,7 +308,7 @@ fn Node.stop_playout(
   if @is_solved() {
     playout.pay(player => @proven[player].low)
   } else {
-    is_ending = playout.finish(edit source) == 0
+    is_ending = playout.finish(edit source) is :already_over
   }
 
   if is_ending {

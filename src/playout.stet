@@ -5,6 +5,10 @@ import ./game { BadAnswer, Game, RandomSource, Reward, Weight, legal_moves, pick
 // The most moves that one playout may make.
 pub type MoveLimit = Int where it >= 1
 
+// How a trial game came to a stop. One that was already over needed no random move, so its rewards
+// are certain.
+pub type Finish = already_over | played_out | called_off
+
 // The trial game that's under way. One of these serves all of a search's trials.
 pub type Playout<G: Game> {
   pub readonly position: G,
@@ -67,13 +71,12 @@ pub fn Playout.play(edit self, move: G.Move) {
   @played += 1
 }
 
-// Plays random moves until the game is over, and sets the rewards. Returns how many it played, or
-// none if the game was called off at the move limit.
-pub fn Playout.finish(edit self, edit source: any RandomSource) -> Int? fails BadAnswer {
+// Plays random moves until the game is over or reaches the move limit, and sets the rewards.
+pub fn Playout.finish(edit self, edit source: any RandomSource) -> Finish fails BadAnswer {
   spec start = old @position
 
-  claim if succeeds { (result == 0) == legal_moves(start).is_empty() }
-  claim if succeeds and result == 0 {
+  claim if succeeds { (result is :already_over) == legal_moves(start).is_empty() }
+  claim if succeeds and result is :already_over {
     every player, reward in @rewards { reward == start.reward(player) }
   }
 
@@ -82,10 +85,11 @@ pub fn Playout.finish(edit self, edit source: any RandomSource) -> Int? fails Ba
   // A game that's over pays its own rewards, and one that isn't is called off just at the limit.
   claim if succeeds {
     if legal_moves(@position).is_empty() {
-      result == @played - old @played
+      @played >= old @played
+        and result == (if @played == old @played { Finish.already_over } else { Finish.played_out })
         and every player, reward in @rewards { reward == @position.reward(player) }
     } else {
-      result is none
+      result is :called_off
         and @played == @move_limit
         and every reward in @rewards { reward == @unfinished_reward }
     }
@@ -111,7 +115,7 @@ pub fn Playout.finish(edit self, edit source: any RandomSource) -> Int? fails Ba
     if @is_at_limit() {
       // These aren't the game's own rewards, so they aren't checked as its wins are.
       for edit reward in @rewards { reward = @unfinished_reward }
-      return none
+      return :called_off
     }
 
     index = if @position.is_chance_turn() {
@@ -128,7 +132,7 @@ pub fn Playout.finish(edit self, edit source: any RandomSource) -> Int? fails Ba
 
   for player in 0..@rewards.size { @rewards[player] = @position.reward(player) }
   if @win_decides_all { @check_wins() }
-  @played - played_before
+  if @played == played_before { :already_over } else { :played_out }
 }
 
 // A game that's wrong about its wins would get false proofs, with nothing to show for it.
