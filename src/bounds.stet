@@ -33,6 +33,7 @@ pub fn assured_reward(moves: [Bounds]) -> Reward {
 pub fn bounds_of_mover(moves: [Bounds]) -> Bounds {
   require not moves.is_empty()
   claim never panics
+  claim result.low == assured_reward(moves) and every move in moves { move.high <= result.high }
 
   var high: Reward = 0.0
   for move in moves {
