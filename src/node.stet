@@ -17,9 +17,16 @@ import ./recommend { MoveStats }
 // Who moves next in a position.
 pub type Turn = player(Size) | chance | game_over
 
-// A position's legal moves, and whose they are. Chance's are boxed, so that this takes no more room
-// than a player's alone. Eight more bytes in each node would slow a large search by 3%.
-type Choice<Move: Owned + Copy + Equal> = player(Size, List<Move>) | chance(Box<Draw<Move>>)
+// A position's legal moves, and whose they are. Most nodes are visited only once, so a node stays
+// unopened until its second visit, unless the first finds that the game is over.
+//
+// Chance's moves are boxed, so that this takes no more room than a player's alone. Eight more bytes
+// in each node would slow a large search by 3%.
+type Choice<Move: Owned + Copy + Equal> =
+  | unopened
+  | game_over
+  | player(Size, List<Move>)
+  | chance(Box<Draw<Move>>)
 
 data Draw<Move: Owned + Copy + Equal> { outcomes: List<Move>, odds: Odds }
 
@@ -33,8 +40,7 @@ pub type Node<Move: Owned + Copy + Equal> {
   totals: List<F64> = [],
   // Each player's bounds. It's empty until something is proven, here or in a child.
   proven: List<Bounds> = [],
-  // Most nodes are visited only once, so this has no moves until the second visit.
-  choice: Choice<Move> = :player(0, []),
+  choice: Choice<Move> = :unopened,
   // The moves that have been tried come first, and `children[i]` is where `moves()[i]` leads.
   children: List<Node<Move>> = [],
 }
@@ -49,14 +55,15 @@ pub type Node<Move: Owned + Copy + Equal> {
 // A player's moves or chance's outcomes, if they're known yet.
 fn Node.moves(self) -> [Move] {
   match @choice {
+    :unopened | :game_over => []
     :player(_, moves) => moves
     :chance(draw) => draw.outcomes
   }
 }
 
-// Who makes this node's moves. This only has a meaning at a player's turn.
-fn Node.player(self) -> Size {
-  if @choice is :player(player, _) { player } else { 0 }
+// Who makes this node's moves, if it's known to be a player's turn.
+internal fn Node.mover(self) -> Size? {
+  if @choice is :player(mover, _) { mover } else { none }
 }
 
 fn Node.odds(self) -> read Odds? {
@@ -76,9 +83,12 @@ pub fn Node.is_solved(self) -> Bool {
 
 // Whose turn it is, or none if this node's moves aren't known yet. The root's always are.
 pub fn Node.turn(self) -> Turn? {
-  if @odds() is not none { return :chance }
-  if not @moves().is_empty() { return :player(@player()) }
-  if @proven.is_empty() { none } else { :game_over }
+  match @choice {
+    :unopened => none
+    :game_over => :game_over
+    :player(mover, _) => :player(mover)
+    :chance(_) => :chance
+  }
 }
 
 // Where a move leads, if it has been tried.
@@ -95,6 +105,9 @@ pub fn Node.move_stats(self) -> List<MoveStats<Move>> {
   claim every i in 1..result.size { result[i - 1].visits >= result[i].visits }
 
   var all = List.filled_by(@moves().size, index => @stats_of(index))
+
+  // Sorting keeps the same moves, so it's enough to have them all here.
+  prove identical(all.map(stats => stats.move), @moves())
   all.sort_by(stats => -stats.visits)
   all
 }
@@ -110,37 +123,33 @@ fn Node.stats_of(self, index: Size) -> MoveStats<Move> {
     return MoveStats { move, visits, mean_reward: none, bounds: unproven, probability }
   }
 
-  child = @children.get(index)
-    else return MoveStats { move, visits: 0, mean_reward: none, bounds: unproven }
-  MoveStats {
-    move,
-    visits: child.visits,
-    mean_reward: child.mean_reward(@player()),
-    bounds: child.bounds(@player()),
+  if @mover() is some(mover) and @children.get(index) is some(child) {
+    mean_reward = child.mean_reward(mover)
+    return MoveStats { move, visits: child.visits, mean_reward, bounds: child.bounds(mover) }
   }
-}
 
-// How many more moves the mover needs after this one, to collect what the move is sure of.
-internal fn Node.moves_to_collect_after(self, move: Move) -> Int {
-  @child(move)?.moves_to_collect(@player()) else 0
+  MoveStats { move, visits: 0, mean_reward: none, bounds: unproven }
 }
 
 // The most moves that a player needs to collect what it's sure of here. It takes the quickest way,
 // but chance and the other players may take the slowest that they haven't been proven to avoid.
 // This is worked out when it's asked for, so that it costs a playout nothing.
-fn Node.moves_to_collect(self, player: Size) -> Int {
+internal fn Node.moves_to_collect(self, player: Size) -> Int {
   assured = @bounds(player).low
   if assured == 0.0 { return 0 }
-  is_chance = @odds() is not none
-  mover = @player()
+  mover = @mover()
   counts = @children.filter_map(child => {
-    is_on_the_way =
-      child.bounds(player).low >= assured and child.bounds(mover).high >= @bounds(mover).low
-    if is_chance or is_on_the_way { 1 + child.moves_to_collect(player) } else { none }
+    if mover is some(chooser)
+        and (child.bounds(player).low < assured
+          or child.bounds(chooser).high < @bounds(chooser).low) {
+      return none
+    }
+
+    1 + child.moves_to_collect(player)
   })
 
   // A finished game has no children.
-  (if is_chance or mover != player { counts.max() } else { counts.min() }) else 0
+  (if mover == player { counts.min() } else { counts.max() }) else 0
 }
 
 // The most probable outcome, and of equals the first that the game lists, if it's chance's turn.
@@ -180,7 +189,7 @@ internal fn Node.for_position(position: any Game of Move, player_count: Size) ->
 
   var node = Node<Move> {}
   node.open(position, player_count)
-  if node.moves().is_empty() {
+  if node.choice is :game_over {
     node.proven = List.filled_by(player_count, player => Bounds.exactly(position.reward(player)))
   }
 
@@ -190,7 +199,7 @@ internal fn Node.for_position(position: any Game of Move, player_count: Size) ->
 // Asks the game for this node's moves, unless they're known already.
 fn Node.open(edit self, position: any Game of Move, player_count: Size) fails BadAnswer {
   claim @keeps_all_of(old self)
-  claim fails == ((old @moves()).is_empty() and has_bad_turn(position, player_count))
+  claim fails == ((old @choice) is :unopened and has_bad_turn(position, player_count))
   claim if fails { identical(self, old self) }
   claim if succeeds and (old self).stands_for(position) {
     @stands_for(position) and @has_moves_of(position)
@@ -200,11 +209,12 @@ fn Node.open(edit self, position: any Game of Move, player_count: Size) fails Ba
     if (old self).is_sound(position, win_decides_all) { @is_sound(position, win_decides_all) }
   }
 
-  if not @moves().is_empty() { return }
+  if @choice is not :unopened { return }
   var moves = List<Move>()
   position.add_legal_moves(edit moves)
-  if moves.is_empty() { return }
-  if position.is_chance_turn() {
+  if moves.is_empty() {
+    @choice = :game_over
+  } else if position.is_chance_turn() {
     odds = Odds.new(position, moves)
     @choice = :chance(Box.of(Draw { outcomes: moves, odds }))
   } else {
@@ -312,6 +322,7 @@ fn Node.stop_playout(
   }
 
   if is_ending {
+    if @choice is :unopened { @choice = :game_over }
     @proven = playout.rewards.map(reward => Bounds.exactly(reward))
   }
 
@@ -345,14 +356,11 @@ inline fn Node.pass_playout_down(
     @is_sound(position, win_decides_all)
   }
 
-  // Asking the game, and not the node, lets a game without chance be built without these tests.
-  is_chance = playout.position.is_chance_turn()
-  index = if is_chance {
-    @draw_child(edit source)
-  } else if @children.size < @moves().size {
-    @children.size
-  } else {
-    @most_urgent_child(exploration)
+  mover = @mover()
+  index = match mover {
+    none => @draw_child(edit source)
+    some(_) if @children.size < @moves().size => @children.size
+    some(player) => @most_urgent_child(player, exploration)
   }
 
   var is_news = false
@@ -389,9 +397,9 @@ inline fn Node.pass_playout_down(
 
   // Playouts go where there's something to learn, but a player wouldn't pass up a settled move for
   // one that looks worse. If that counted, an opponent with a draw in hand would seem to lose.
-  if not is_chance
-      and @best_settled_child() is some(settled)
-      and settled.bounds(@player()).low > @children[index].estimate(@player()) {
+  if mover is some(chooser)
+      and @best_settled_child(chooser) is some(settled)
+      and settled.bounds(chooser).low > @children[index].estimate(chooser) {
     playout.pay(player => settled.estimate(player))
   }
 
@@ -416,24 +424,26 @@ fn Node.bounds_from_children(self, player_count: Size, win_decides_all: Bool) ->
     if @could_pay(payoff, win_decides_all) { allows(result, payoff) }
   }
 
-  if @odds() is some(odds) {
-    return List.filled_by(
+  match @choice {
+    :unopened | :game_over => List.filled(player_count, unproven)
+    :chance(draw) => List.filled_by(
       player_count,
-      player => odds.average_bounds(@bounds_after_each_move(player)),
+      player => draw.odds.average_bounds(@bounds_after_each_move(player)),
     )
-  }
+    :player(mover, _) => {
+      // Another move could only match a win, and it would then pay everybody the same.
+      if win_decides_all
+          and @children.first_where(child => child.bounds(mover).low == 1.0) is some(win) {
+        return win.proven
+      }
 
-  // Another move could only match a win, and it would then pay everybody the same.
-  if win_decides_all
-      and @children.first_where(child => child.bounds(@player()).low == 1.0) is some(win) {
-    return win.proven
+      for_mover = @bounds_after_each_move(mover)
+      List.filled_by(player_count, player => {
+        if player == mover { return bounds_of_mover(for_mover) }
+        bounds_of_bystander(for_mover, @bounds_after_each_move(player))
+      })
+    }
   }
-
-  mover = @bounds_after_each_move(@player())
-  List.filled_by(player_count, player => {
-    if player == @player() { return bounds_of_mover(mover) }
-    bounds_of_bystander(mover, @bounds_after_each_move(player))
-  })
 }
 
 fn Node.bounds_after_each_move(self, player: Size) -> List<Bounds> {
@@ -442,14 +452,13 @@ fn Node.bounds_after_each_move(self, player: Size) -> List<Bounds> {
 
 // The UCB1 rule: a move's estimate, plus a bonus that grows while the move is neglected. Moves that
 // are proven worse than another are left out, and so are settled ones, unless only those remain.
-fn Node.most_urgent_child(self, exploration: F64) -> Size {
-  player = @player()
-  here = @bounds(player)
+fn Node.most_urgent_child(self, mover: Size, exploration: F64) -> Size {
+  here = @bounds(mover)
   log_visits = F64(@visits).ln()
   @children.find_max_by(child => {
     bonus = exploration * (log_visits / F64(child.visits)).sqrt()
-    is_worse = child.bounds(player).high < here.low
-    (not is_worse, not child.is_settled_for(player, here), child.estimate(player) + bonus)
+    is_worse = child.bounds(mover).high < here.low
+    (not is_worse, not child.is_settled_for(mover, here), child.estimate(mover) + bonus)
   }) else panic("a node whose moves have all been tried has a child")
 }
 
@@ -461,12 +470,11 @@ fn Node.is_settled_for(self, mover: Size, before: Bounds) -> Bool {
 }
 
 // A settled child that pays the mover all that it can be sure of here.
-fn Node.best_settled_child(self) -> read Node<Move>? {
+fn Node.best_settled_child(self, mover: Size) -> read Node<Move>? {
   if @proven.is_empty() { return none }
-  player = @player()
-  here = @proven[player]
+  here = @proven[mover]
   @children.first_where(child => {
-    child.is_settled_for(player, here) and child.bounds(player).low == here.low
+    child.is_settled_for(mover, here) and child.bounds(mover).low == here.low
   })
 }
 

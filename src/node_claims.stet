@@ -9,10 +9,7 @@ pub spec fn Node.keeps_all_of(self, other: Node<Move>) -> Bool {
     and identical(@totals, other.totals)
     and identical(@proven, other.proven)
     and identical(@children, other.children)
-    and (other.moves().is_empty()
-      or (identical(@moves(), other.moves())
-        and @player() == other.player()
-        and identical(@odds(), other.odds())))
+    and (other.choice is :unopened or identical(@choice, other.choice))
 }
 
 // Whether a list has each of this node's moves once, with that move's own statistics.
@@ -36,8 +33,9 @@ spec fn Node.has_stats_at(self, index: Int, stats: MoveStats<Move>) -> Bool {
     and if @odds() is some(odds) {
       stats.credits_nobody() and is_share(stats.probability, odds.places[index], odds.weights)
     } else {
-      identical(stats.mean_reward, child?.mean_reward(@player()))
-        and identical(stats.bounds, child?.bounds(@player()) else unproven)
+      @mover() is some(mover)
+        and identical(stats.mean_reward, child?.mean_reward(mover))
+        and identical(stats.bounds, child?.bounds(mover) else unproven)
         and stats.probability is none
     }
 }
@@ -67,15 +65,14 @@ pub spec fn Node.has_moves_of(self, position: any Game of Move) -> Bool {
     and if @odds() is some(odds) {
       awaits_chance(position) and odds.are_for(position, @moves())
     } else {
-      not awaits_chance(position)
-        and (@moves().is_empty() or @player() == position.player_to_move())
+      not awaits_chance(position) and (@moves().is_empty() or @mover() == position.player_to_move())
     }
 }
 
 // Whether this node is about a position, and each node below is about the one that its move leads
 // to.
 pub spec fn Node.stands_for(self, position: any Game of Move) -> Bool {
-  (@moves().is_empty() or @has_moves_of(position)) and every index, child in @children {
+  (@choice is :unopened or @has_moves_of(position)) and every index, child in @children {
     after_move(position, @moves()[index]) is some(next) and child.stands_for(next)
   }
 }
@@ -116,12 +113,11 @@ spec fn Node.could_pay(self, payoff: [Reward], win_decides_all: Bool) -> Bool {
 // Whether the mover could settle for a payoff, as far as the children's bounds tell. One of its
 // moves allows it, none is sure to pay more, and a win that decides all allows it too.
 spec fn Node.could_settle_for(self, payoff: [Reward], win_decides_all: Bool) -> Bool {
-  @player() < payoff.size
+  mover = @mover() else return false
+  mover < payoff.size
     and (@children.size < @moves().size or any child in @children { allows(child.proven, payoff) })
     and every child in @children {
-      child.bounds(@player()).low <= payoff[@player()]
-        and if win_decides_all and child.bounds(@player()).low == 1.0 {
-          allows(child.proven, payoff)
-        }
+      child.bounds(mover).low <= payoff[mover]
+        and if win_decides_all and child.bounds(mover).low == 1.0 { allows(child.proven, payoff) }
     }
 }

@@ -126,7 +126,7 @@ proof fn could_pay_what_best_play_does<G: Game>(
           allows(child.proven, payoffs[odds.places[index]])
         }
     }
-  } else {
+  } else if node.mover() is some(mover) {
     // The payoff is that of some move, and no move is sure of a better one.
     prove any move in node.moves() {
       after_move(position, move) is some(next)
@@ -135,7 +135,7 @@ proof fn could_pay_what_best_play_does<G: Game>(
 
     prove every child in node.children {
       any other: List<Reward> {
-        allows(child.proven, other) and is_no_better(other, payoff, node.player(), win_decides_all)
+        allows(child.proven, other) and is_no_better(other, payoff, mover, win_decides_all)
       }
     }
   }

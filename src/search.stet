@@ -248,13 +248,13 @@ fn Search.best_move_at(self, node: Node<G.Move>, patience: Patience) -> G.Move? 
     node.move_stats().is_empty() or node.is_chance()
   }
 
-  if node.turn() is some(:chance) { return none }
+  mover = try node.mover()
   moves = node.move_stats()
   index = try recommend(
     moves,
     @options.losing_reward,
     patience.has_run_out(node),
-    move => node.moves_to_collect_after(move),
+    move => node.child(move)?.moves_to_collect(mover) else 0,
   )
   moves[index].move
 }
