@@ -61,6 +61,9 @@ fn Node.moves(self) -> [Move] {
   }
 }
 
+// Where the moves that have been tried lead.
+internal fn Node.tried_children(self) -> [Node<Move>] { @children }
+
 // Who makes this node's moves, if it's known to be a player's turn.
 internal fn Node.mover(self) -> Size? {
   if @choice is :player(mover, _) { mover } else { none }
@@ -129,27 +132,6 @@ fn Node.stats_of(self, index: Size) -> MoveStats<Move> {
   }
 
   MoveStats { move, visits: 0, mean_reward: none, bounds: unproven }
-}
-
-// The most moves that a player needs to collect what it's sure of here. It takes the quickest way,
-// but chance and the other players may take the slowest that they haven't been proven to avoid.
-// This is worked out when it's asked for, so that it costs a playout nothing.
-internal fn Node.moves_to_collect(self, player: Size) -> Int {
-  assured = @bounds(player).low
-  if assured == 0.0 { return 0 }
-  mover = @mover()
-  counts = @children.filter_map(child => {
-    if mover is some(chooser)
-        and (child.bounds(player).low < assured
-          or child.bounds(chooser).high < @bounds(chooser).low) {
-      return none
-    }
-
-    1 + child.moves_to_collect(player)
-  })
-
-  // A finished game has no children.
-  (if mover == player { counts.min() } else { counts.max() }) else 0
 }
 
 // The most probable outcome, and of equals the first that the game lists, if it's chance's turn.

@@ -2,6 +2,7 @@
 import ./best_play { can_pay, sound_bounds_allow }
 import ./bounds { Bounds, is_within, unproven }
 import ./chance { is_likeliest_outcome, is_probability_of }
+import ./collecting { moves_to_collect }
 import ./game {
   BadAnswer, Game, RandomSource, Reward, after_move, awaits_chance, checked_player_count,
   has_bad_turn, is_legal_line, legal_moves,
@@ -254,7 +255,7 @@ fn Search.best_move_at(self, node: Node<G.Move>, patience: Patience) -> G.Move? 
     moves,
     @options.losing_reward,
     patience.has_run_out(node),
-    move => node.child(move)?.moves_to_collect(mover) else 0,
+    move => node.child(move).map(child => moves_to_collect(child, mover)) else 0,
   )
   moves[index].move
 }
