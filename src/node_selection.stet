@@ -1,0 +1,47 @@
+// Which child a playout goes to, and which need no more playouts.
+part of node
+
+// Draws an outcome, and returns where its child is. An untried one is put next after those that
+// have been tried, where its child will go.
+fn Node.draw_child(edit self, edit source: any RandomSource) -> Size fails BadAnswer {
+  :chance(draw) = edit @choice else panic("a node at chance's turn has odds")
+  index = draw.odds.draw_move(edit source)
+  if index < @children.size { return index }
+  draw.odds.swap(@children.size, index)
+  draw.outcomes.swap(@children.size, index)
+  @children.size
+}
+
+// The UCB1 rule: a move's estimate, plus a bonus that grows while the move is neglected. Moves that
+// are proven worse than another are left out, and so are settled ones, unless only those remain.
+fn Node.most_urgent_child(self, mover: Size, exploration: F64) -> Size {
+  here = @bounds(mover)
+  log_visits = F64(@visits).ln()
+  @children.find_max_by(child => {
+    bonus = exploration * (log_visits / F64(child.visits)).sqrt()
+    is_worse = child.bounds(mover).high < here.low
+    (not is_worse, not child.is_settled_for(mover, here), child.estimate(mover) + bonus)
+  }) else panic("a node whose moves have all been tried has a child")
+}
+
+// Whether the move to this node needs no more playouts, given the mover's bounds before it. While
+// the mover could get more, only its own reward counts, since another player's tie may leave the
+// rest in doubt for ever.
+fn Node.is_settled_for(self, mover: Size, before: Bounds) -> Bool {
+  if before.is_certain() { @is_solved() } else { @bounds(mover).is_certain() }
+}
+
+// A settled child that pays the mover all that it can be sure of here.
+fn Node.best_settled_child(self, mover: Size) -> read Node<Move>? {
+  if @proven.is_empty() { return none }
+  here = @proven[mover]
+  @children.first_where(child => {
+    child.is_settled_for(mover, here) and child.bounds(mover).low == here.low
+  })
+}
+
+// A player's mean reward at a node that has been visited, corrected by what's proven.
+fn Node.estimate(self, player: Size) -> Reward {
+  bounds = @bounds(player)
+  (@totals[player] / F64(@visits)).clamp(bounds.low, bounds.high)
+}
