@@ -55,11 +55,9 @@ pub type Node<Move: Owned + Copy + Equal> {
 
 // A player's moves or chance's outcomes, if they're known yet.
 fn Node.moves(self) -> [Move] {
-  match @choice {
-    :unopened | :game_over => []
-    :player(_, moves) => moves
-    :chance(draw) => draw.outcomes
-  }
+  // A playout asks this at every level, and these tests are quicker than a match.
+  if @choice is :player(_, moves) { return moves }
+  if @choice is :chance(draw) { draw.outcomes } else { [] }
 }
 
 internal fn Node.has_move(self, move: Move) -> Bool { @moves().has(move) }

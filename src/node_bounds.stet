@@ -1,6 +1,14 @@
 // How a node's bounds follow from its children's.
 part of node
 
+// Brings the bounds here up to date with the children's, and returns whether they changed.
+fn Node.update_bounds(edit self, player_count: Size, win_decides_all: Bool) -> Bool {
+  proven = @bounds_from_children(player_count, win_decides_all)
+  is_news = proven != @proven
+  @proven = proven
+  is_news
+}
+
 // Works out each player's bounds here.
 fn Node.bounds_from_children(self, player_count: Size, win_decides_all: Bool) -> List<Bounds> {
   claim if @is_for_players(player_count) { result.size == player_count }

@@ -98,6 +98,31 @@ pub spec fn Node.is_for_players(self, player_count: Int) -> Bool {
     and every child in @children { child.is_for_players(player_count) }
 }
 
+// All that `visit` claims, as one term for its steps to claim, since a whole visit is too much to
+// prove in one piece. `visit` itself lists the parts, because the proof of `Search.run` needs them
+// apart for a game whose calls aren't known to return.
+spec fn Node.is_after_visit<Move: Owned + Copy + Equal, G: Game of Move>(
+  self,
+  before: Node<Move>,
+  playout: Playout<G>,
+  start: Playout<G>,
+  is_counted: Bool,
+) -> Bool {
+  position = start.position
+  win_decides_all = start.win_decides_all
+  player_count = start.rewards.size
+
+  @visits == before.visits + (if is_counted { 1 } else { 0 })
+    and playout.keeps_rules_of(start)
+    and (if start.is_within_limit() { playout.is_within_limit() })
+    and (if before.is_for_players(player_count) { @is_for_players(player_count) })
+    and (if before.has_moves_of(position) { @has_moves_of(position) })
+    and (if before.stands_for(position) { @stands_for(position) })
+    and if before.stands_for(position) and before.is_sound(position, win_decides_all) {
+      @is_sound(position, win_decides_all)
+    }
+}
+
 // Whether best play could have a payoff, as far as the children's bounds tell.
 spec fn Node.could_pay(self, payoff: [Reward], win_decides_all: Bool) -> Bool {
   odds = @odds() else return @could_settle_for(payoff, win_decides_all)

@@ -1,9 +1,26 @@
 // Which child a playout goes to, and which need no more playouts.
 part of node
 
+// Picks the mover's move, and returns where its child is. Each is tried once first, in random
+// order, and is then put next after those that have been tried, where its child will go.
+inline fn Node.choose_child(
+  edit self,
+  mover: Size,
+  edit source: any RandomSource,
+  exploration: F64,
+) -> Size fails BadAnswer {
+  tried = @children.size
+  if edit @choice is :player(_, moves) and tried < moves.size {
+    moves.swap(tried, tried + pick_index(edit source, moves.size - tried))
+    return tried
+  }
+
+  @most_urgent_child(mover, exploration)
+}
+
 // Draws an outcome, and returns where its child is. An untried one is put next after those that
 // have been tried, where its child will go.
-fn Node.draw_child(edit self, edit source: any RandomSource) -> Size fails BadAnswer {
+inline fn Node.draw_child(edit self, edit source: any RandomSource) -> Size fails BadAnswer {
   :chance(draw) = edit @choice else panic("a node at chance's turn has odds")
   index = draw.odds.draw_move(edit source)
   if index < @children.size { return index }
@@ -14,7 +31,7 @@ fn Node.draw_child(edit self, edit source: any RandomSource) -> Size fails BadAn
 
 // The UCB1 rule: a move's estimate, plus a bonus that grows while the move is neglected. Moves that
 // are proven worse than another are left out, and so are settled ones, unless only those remain.
-fn Node.most_urgent_child(self, mover: Size, exploration: F64) -> Size {
+inline fn Node.most_urgent_child(self, mover: Size, exploration: F64) -> Size {
   here = @bounds(mover)
   log_visits = F64(@visits).ln()
   @children.find_max_by(child => {
