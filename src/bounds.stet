@@ -16,16 +16,16 @@ pub fn Bounds.is_certain(self) -> Bool { @low == @high }
 
 // The reward that a player can be sure of, given its bounds after each of its moves. A move whose
 // `high` is below this is one that best play never makes.
-pub fn assured_reward(moves: [Bounds]) -> Reward {
+pub fn sure_reward(moves: [Bounds]) -> Reward {
   require not moves.is_empty()
   claim (every move in moves { move.low <= result }) and any move in moves { move.low == result }
 
-  var assured = moves[0].low
+  var sure = moves[0].low
   for move in moves {
-    if move.low > assured { assured = move.low }
+    if move.low > sure { sure = move.low }
   }
 
-  assured
+  sure
 }
 
 // The bounds of the player whose turn it is, given its bounds after each move. It picks the move,
@@ -33,14 +33,14 @@ pub fn assured_reward(moves: [Bounds]) -> Reward {
 pub fn bounds_of_mover(moves: [Bounds]) -> Bounds {
   require not moves.is_empty()
   claim never panics
-  claim result.low == assured_reward(moves) and every move in moves { move.high <= result.high }
+  claim result.low == sure_reward(moves) and every move in moves { move.high <= result.high }
 
   var high: Reward = 0.0
   for move in moves {
     if move.high > high { high = move.high }
   }
 
-  Bounds { low: assured_reward(moves), high }
+  Bounds { low: sure_reward(moves), high }
 }
 
 // The bounds of another player, who has to put up with any move that the mover might make. The two
@@ -49,19 +49,19 @@ pub fn bounds_of_bystander(mover: [Bounds], bystander: [Bounds]) -> Bounds {
   require not mover.is_empty(), bystander.size == mover.size
   claim never panics
   claim every i in 0..mover.size {
-    if mover[i].high >= assured_reward(mover) {
+    if mover[i].high >= sure_reward(mover) {
       result.low <= bystander[i].low and bystander[i].high <= result.high
     }
   }
 
-  assured = assured_reward(mover)
+  sure = sure_reward(mover)
   var low: Reward = 1.0, high: Reward = 0.0
   for index, bounds in bystander {
     invariant every i in 0..index {
-      if mover[i].high >= assured { low <= bystander[i].low and bystander[i].high <= high }
+      if mover[i].high >= sure { low <= bystander[i].low and bystander[i].high <= high }
     }
 
-    if mover[index].high < assured { continue }
+    if mover[index].high < sure { continue }
     if bounds.low < low { low = bounds.low }
     if bounds.high > high { high = bounds.high }
   }

@@ -7,35 +7,39 @@ import ./node { Node }
 
 const patient_turns = 50
 
-// The most that a player has been sure of, and the turns that it has used up since.
-data Wait { reward: Reward = 0.0, turns: Int = 0 }
-
-pub type Patience { waits: List<Wait> }
-
-pub fn Patience.new(player_count: Size) -> Patience {
-  Patience { waits: List.filled(player_count, Wait {}) }
+// One player's patience.
+pub data Patience {
+  // The most that the player has been sure of.
+  highest: Reward = 0.0,
+  // The turns that it has used up since it was first sure of that.
+  turns: Int = 0,
 }
 
-// Whether it's the turn of a player who may no longer put off what it's sure of.
-pub fn Patience.has_run_out<Move: Owned + Copy + Equal>(self, node: Node<Move>) -> Bool {
-  some(:player(mover)) = node.turn() else return false
-  wait = @waits[mover]
-  wait.turns >= patient_turns and node.bounds(mover).low <= wait.reward
+// Whether the player may no longer put off a sure reward. It always may if that's a loss, or more
+// than it has been sure of before.
+pub fn Patience.has_run_out(self, sure: Reward, losing_reward: Reward) -> Bool {
+  is_worth_collecting(sure, losing_reward) and sure <= @highest and @turns >= patient_turns
 }
 
-// What's left once a move has been made from a node. A turn is only used up if several moves were
-// sure of the reward, since a lone one is the quickest way to it.
-pub fn Patience.after_turn<Move: Owned + Copy + Equal>(
-  take self,
+// Each player's patience, once a move has been made from a node. A turn is only used up if several
+// moves were sure of the reward, since a lone one is the quickest way to it.
+pub fn patience_after<Move: Owned + Copy + Equal>(
+  take players: List<Patience>,
   node: Node<Move>,
   losing_reward: Reward,
-) -> Patience {
-  some(:player(mover)) = node.turn() else return self
-  assured = node.bounds(mover).low
-  if assured <= losing_reward { return self }
+) -> List<Patience> {
+  mover = node.mover() else return players
+  sure = node.bounds(mover).low
+  if not is_worth_collecting(sure, losing_reward) { return players }
 
-  edit wait = @waits[mover]
-  if assured > wait.reward { wait = Wait { reward: assured } }
-  if node.move_stats().count(stats => stats.bounds.low == assured) > 1 { wait.turns += 1 }
-  self
+  edit patience = players[mover]
+  if sure > patience.highest { patience = Patience { highest: sure } }
+  if node.tried_children().count(child => child.bounds(mover).low == sure) > 1 {
+    patience.turns += 1
+  }
+
+  players
 }
+
+// Nobody is in a hurry to lose, so patience is neither used up nor runs out for a loss.
+fn is_worth_collecting(sure: Reward, losing_reward: Reward) -> Bool { sure > losing_reward }

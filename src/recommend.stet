@@ -1,6 +1,8 @@
-// Which move to play, given what the search has learned about each.
-import ./bounds { Bounds, assured_reward, is_outclassed, unproven }
+// Which move to play, given what the search has learned about each. The mover's sure reward is the
+// most that any one move is proven to pay it, and a move's ceiling is the most that it could pay.
+import ./bounds { Bounds, is_outclassed, sure_reward, unproven }
 import ./game { Reward }
+import ./patience { Patience }
 
 // What's known about a move, from the side of the player who would make it. No player makes an
 // outcome of chance, so that has no mean, and bounds of 0 to 1. Its node has each player's.
@@ -19,39 +21,46 @@ pub spec fn MoveStats.credits_nobody(self) -> Bool {
   @mean_reward is none and identical(@bounds, unproven)
 }
 
-// Returns the position of the move to play. It's the safest move, unless the favorite of those that
-// could pay more has paid more on average. Of two moves that are equally safe, one that could pay
-// more comes first. But the quicker does if they're wins, or if the player is out of patience and
-// they aren't losses.
+// Returns the position of the move to play. The body gives the order of preference.
 pub fn recommend<Move: Owned + Copy + Equal>(
   moves: [MoveStats<Move>],
   losing_reward: Reward,
-  is_out_of_patience: Bool,
+  patience: Patience,
   moves_to_collect: fn(Move) -> Int,
 ) -> Size? {
   claim if result is some(index) {
-    index < moves.size and is_defensible(moves[index], moves, losing_reward, is_out_of_patience)
+    index < moves.size and is_defensible(moves[index], moves, losing_reward, patience)
   } else {
     moves.is_empty()
   }
 
   if moves.is_empty() { return none }
-  assured = assured_reward(moves.map(stats => stats.bounds))
+  sure = sure_reward(moves.map(stats => stats.bounds))
+
+  // 1. A move that's proven to lose is left out, unless they all are.
   has_hope = moves.any(stats => stats.bounds.high > losing_reward)
-  hopeful = List<Size>
+  candidates = List<Size>
     .filled_by(moves.size, index => index)
     .filter(index => moves[index].bounds.high > losing_reward or not has_hope)
 
-  boldest = favorite(moves, hopeful.filter(index => moves[index].bounds.high > assured))
-  if boldest is some(bold) and moves[bold].has_paid_more_than(assured) { return bold }
+  // 2. The favorite of those that could pay more than the sure reward is taken, if its mean is
+  //    more.
+  gamble = favorite(moves, candidates.filter(index => moves[index].bounds.high > sure))
+  if gamble is some(index) and moves[index].has_paid_more_than(sure) { return index }
 
-  var safe = hopeful.filter(index => moves[index].bounds.low == assured)
-  if assured == 1.0 or (is_out_of_patience and assured > losing_reward) {
-    safe = quickest(safe, index => moves_to_collect(moves[index].move))
+  // It's taken whatever its mean, if every move that's sure of that reward was left out as a loss.
+  var sure_moves = candidates.filter(index => moves[index].bounds.low == sure)
+  if sure_moves.is_empty() { return gamble }
+
+  // 3. Otherwise the player keeps its sure reward. It goes the quickest way if that's a win, which
+  // nothing can beat, or if it has no more patience to wait for better.
+  if sure == 1.0 or patience.has_run_out(sure, losing_reward) {
+    sure_moves = quickest(sure_moves, index => moves_to_collect(moves[index].move))
   }
 
-  free_chances = safe.filter(index => moves[index].bounds.high > assured)
-  favorite(moves, free_chances) else favorite(moves, safe) else boldest
+  // 4. Of those, one that could still pay more comes first, since the chance costs nothing.
+  free_chances = sure_moves.filter(index => moves[index].bounds.high > sure)
+  favorite(moves, free_chances) else favorite(moves, sure_moves)
 }
 
 // The candidates that take the fewest moves. Counting walks the tree, so a lone one isn't counted.
@@ -98,12 +107,12 @@ pub spec fn is_defensible<Move: Owned + Copy + Equal>(
   chosen: MoveStats<Move>,
   moves: [MoveStats<Move>],
   losing_reward: Reward,
-  is_out_of_patience: Bool,
+  patience: Patience,
 ) -> Bool {
   every other in moves {
     // It's proven to lose only if every move is.
     (chosen.bounds.high > losing_reward or other.bounds.high <= losing_reward)
-      and may_pass_over(chosen.bounds, other.bounds, losing_reward, is_out_of_patience)
+      and may_pass_over(chosen.bounds, other.bounds, losing_reward, patience)
   }
 }
 
@@ -113,8 +122,10 @@ pub spec fn may_pass_over(
   chosen: Bounds,
   other: Bounds,
   losing_reward: Reward,
-  is_out_of_patience: Bool,
+  patience: Patience,
 ) -> Bool {
   not is_outclassed(chosen, other)
-    or (is_out_of_patience and chosen.low == other.low and chosen.low > losing_reward)
+    or (patience.has_run_out(chosen.low, losing_reward)
+      and chosen.low == other.low
+      and chosen.low > losing_reward)
 }

@@ -15,9 +15,9 @@ const untried = MoveStats { move: 0, visits: 0, mean_reward: none, bounds: unpro
 fn choose(
   moves: [MoveStats<Int>],
   losing_reward: Reward,
-  is_out_of_patience: Bool = false,
+  patience: Patience = Patience {},
 ) -> Size? {
-  recommend(moves, losing_reward, is_out_of_patience, move => move)
+  recommend(moves, losing_reward, patience, move => move)
 }
 
 test "among unproven moves, visits decide, and then the mean" {
@@ -86,5 +86,5 @@ test "out of patience, it takes the quickest sure move, unless that loses or ano
     bounds: Bounds { low: 0.5, high: 1.0 },
   }
 
-  expect choose([wait, proven(1, 0.5)], losing_reward, is_out_of_patience: true) == best
+  expect choose([wait, proven(1, 0.5)], losing_reward, Patience { highest: 0.5, turns: 50 }) == best
 }

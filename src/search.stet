@@ -8,7 +8,7 @@ import ./game {
   has_bad_turn, is_legal_line, legal_moves,
 }
 import ./node { Node, line_goes_on }
-import ./patience { Patience }
+import ./patience { Patience, patience_after }
 import ./playout { MoveLimit, Playout }
 import ./recommend { MoveStats, is_defensible, may_pass_over, recommend }
 
@@ -34,7 +34,8 @@ pub type Search<G: Game> {
   player_count: Size,
   options: Options,
   playout: Playout<G>,
-  patience: Patience,
+  // Each player has its own.
+  patience: List<Patience>,
 }
   claim every method {
     if (old self).is_valid() { @is_valid() }
@@ -66,7 +67,8 @@ pub fn Search.new(take position: G, options: Options = Options {}) -> Search<G> 
   player_count = checked_player_count(position)
   root = Node<G.Move>.for_position(position, player_count)
   playout = Playout.new(position, player_count, options.move_limit, options.unfinished_reward)
-  Search { position, root, player_count, options, playout, patience: Patience.new(player_count) }
+  patience = List.filled(player_count, Patience {})
+  Search { position, root, player_count, options, playout, patience }
 }
 
 // Grows the tree by this many playouts, or until the position is solved. Call it again to search
@@ -112,7 +114,7 @@ pub fn Search.advance(edit self, move: G.Move) fails IllegalMove | BadAnswer {
   if not @root.has_move(move) { fail IllegalMove {} }
   var next = copy @position
   next.play(move)
-  patience = @patience.after_turn(@root, @options.losing_reward)
+  patience = patience_after(@patience, @root, @options.losing_reward)
   @root.descend(move, next, @player_count)
   @position = next
   @patience = patience
@@ -162,11 +164,10 @@ pub fn Search.moves(self) -> List<MoveStats<G.Move>> {
 // sure reward for 50 turns goes and collects it, unless another move has paid more on average.
 pub fn Search.best_move(self) -> G.Move? {
   spec moves = @moves()
-  spec is_out_of_patience = @patience.has_run_out(@root)
 
   claim if result is some(move) {
-    any stats in moves {
-      stats.move == move and is_defensible(stats, moves, @options.losing_reward, is_out_of_patience)
+    @root.mover() is some(mover) and any stats in moves {
+      stats.move == move and is_defensible(stats, moves, @options.losing_reward, @patience[mover])
     }
   } else {
     moves.is_empty() or @root.is_chance()
@@ -185,8 +186,8 @@ pub fn Search.best_move(self) -> G.Move? {
   }
 
   claim if @is_valid() and result is some(move) {
-    every other in legal {
-      may_pass_over(@bounds_after(move), @bounds_after(other), loss, is_out_of_patience)
+    @root.mover() is some(mover) and every other in legal {
+      may_pass_over(@bounds_after(move), @bounds_after(other), loss, @patience[mover])
         and (@bounds_after(move).high > loss or @bounds_after(other).high <= loss)
     }
   }
@@ -226,24 +227,19 @@ pub fn Search.expected_line(self) -> List<G.Move> {
 
     proof line_goes_on(node, @position, line, move)
     line.push(move)
-    patience = patience.after_turn(node, @options.losing_reward)
+    patience = patience_after(patience, node, @options.losing_reward)
     node = node.child(move) else break
   }
 
   line
 }
 
-fn Search.best_move_at(self, node: Node<G.Move>, patience: Patience) -> G.Move? {
+fn Search.best_move_at(self, node: Node<G.Move>, patience: [Patience]) -> G.Move? {
   claim if result is some(move) { node.has_move(move) and not node.is_chance() }
   claim if result is some(move) {
-    any stats in node.move_stats() {
+    node.mover() is some(mover) and any stats in node.move_stats() {
       identical(stats.move, move)
-        and is_defensible(
-          stats,
-          node.move_stats(),
-          @options.losing_reward,
-          patience.has_run_out(node),
-        )
+        and is_defensible(stats, node.move_stats(), @options.losing_reward, patience[mover])
     }
   } else {
     node.move_stats().is_empty() or node.is_chance()
@@ -254,7 +250,7 @@ fn Search.best_move_at(self, node: Node<G.Move>, patience: Patience) -> G.Move? 
   index = try recommend(
     moves,
     @options.losing_reward,
-    patience.has_run_out(node),
+    patience[mover],
     move => node.child(move).map(child => moves_to_collect(child, mover)) else 0,
   )
   moves[index].move

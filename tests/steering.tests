@@ -110,7 +110,7 @@ test "a playout counts for what was drawn, though a solved outcome pays more" {
   game = draw([(1, ending([0.5])), (1, delayed(9, ending([0.0]))), (2, ending([0.75]))])
   var search = Search.new(game), source = Listed { numbers: [0, 2, 1, 1] }
 
-  // The floor here is then 0.5, which is just what the first outcome pays.
+  // The player is then sure of 0.5 here, which is just what the first outcome pays.
   search.run(4, edit source)
   expect search.root.bounds(0).low == 0.5 and search.root.mean_reward(0) == 1.25 / 4.0
 }
