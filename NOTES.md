@@ -5,7 +5,7 @@
 2. A move proven to lose is never recommended while another is unproven or better.
 3. Advancing to a child, by a move or by an outcome of chance, keeps that child's statistics and the tree below it unchanged.
 4. Luck is never taken for proof. Whatever was drawn or called off, and however ties are broken, each player's expected reward under best play is within its bounds, apart from the rounding of averages.
-5. Rounding never makes a sure reward or gives one up. In the bounds at chance's turn, an average of equal values is exactly that value, and an average is 1, or 0, only if all its values are. A mean's rounding alone never counts as paying more than a sure reward.
+5. Rounding never makes a sure win or a sure loss. In the bounds at chance's turn, an average of equal values is exactly that value, and an average is 1, or 0, only if all its values are. A mean's rounding alone never counts as paying more than a sure reward.
 6. The recommended move is legal, and so is each move of the expected line, which starts with it. At chance's turn nothing is recommended, and the line starts with the most probable outcome.
 7. The same game and the same random numbers give the same answers, with no move limit or with one that no playout runs into.
 8. The search never loads the dice. In the tree, in trial games and for self-play, each outcome is drawn with exactly its probability, whoever it favors, and whether it's untried, solved or neither.

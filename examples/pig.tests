@@ -1,7 +1,7 @@
 import mcts { Node }
 import system { FakeLog, FakeStdout }
 
-test "the example prints what README.md shows" {
+test "the example plays one whole game" {
   var stdout = FakeStdout.new()
   code = with Console = edit stdout, Log = FakeLog.new() { main() }
   expect code == 0
