@@ -94,8 +94,8 @@ pub fn checked_player_to_move(position: any Game, player_count: Size) -> Size fa
   player
 }
 
-// Picks a position in a list of `count` items.
-pub fn pick_index(edit source: any RandomSource, count: Size) -> Size fails BadAnswer {
+// Picks a position in a list of `count` items. It's inlined because it runs for every random move.
+pub inline fn pick_index(edit source: any RandomSource, count: Size) -> Size fails BadAnswer {
   require count >= 1
   claim if succeeds { result < count }
 

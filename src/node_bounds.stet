@@ -9,7 +9,7 @@ fn Node.update_bounds(edit self, player_count: Size, win_decides_all: Bool) -> B
   is_news
 }
 
-// Works out each player's bounds here.
+// Works out each player's bounds here. A node with no moves has no children to prove anything.
 fn Node.bounds_from_children(self, player_count: Size, win_decides_all: Bool) -> List<Bounds> {
   claim if @is_for_players(player_count) { result.size == player_count }
   claim every payoff: List<Reward> {

@@ -1,4 +1,5 @@
-// Which child a playout goes to, and which need no more playouts.
+// Which child a playout goes to, and which need no more playouts. What's inlined here is for the
+// reason that src/node_visit.stet gives.
 part of node
 
 // Picks the mover's move, and returns where its child is. Each is tried once first, in random
@@ -49,7 +50,7 @@ fn Node.is_settled_for(self, mover: Size, before: Bounds) -> Bool {
 }
 
 // A settled child that pays the mover all that it can be sure of here.
-fn Node.best_settled_child(self, mover: Size) -> read Node<Move>? {
+inline fn Node.best_settled_child(self, mover: Size) -> read Node<Move>? {
   if @proven.is_empty() { return none }
   here = @proven[mover]
   @children.first_where(child => {
