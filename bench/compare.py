@@ -20,6 +20,9 @@ CASES = [
     "bench/waiting --players 2 --limit 200 --playouts 200000",
     "bench/waiting --players 1 --playouts 10000",
     "bench/forced --playouts 15000",
+    "bench/drawn --playouts 15000",
+    "bench/endless --exploration 0 --limit 200 --playouts 200000",
+    "bench/endless --limit 30 --playouts 1000000",
     "demo/main 2 200000 1",
 ]
 
@@ -63,7 +66,7 @@ def compare(case, old_project, runs):
 
     before, after = statistics.median(seconds[old]), statistics.median(seconds[new])
     memory = " -> ".join(f"{statistics.median(megabytes[built]):.1f}" for built in (old, new))
-    print(f"{case:58} {before:.2f} -> {after:.2f} s ({after / before - 1:+.0%}), {memory} MB",
+    print(f"{case:60} {before:.2f} -> {after:.2f} s ({after / before - 1:+.0%}), {memory} MB",
           flush=True)
     if len(answers) > 1:
         print("  The two versions printed different answers.")
