@@ -1,5 +1,5 @@
-// Which child a playout goes to, and which need no more playouts. What's inlined here is for the
-// reason that src/node_visit.stet gives.
+// Which child a playout goes to, and which need no more playouts. Read the top of
+// src/node_visit.stet before you change what's inlined here.
 part of node
 
 // Picks the mover's move, and returns where its child is. Each is tried once first, in random
@@ -32,7 +32,7 @@ inline fn Node.draw_child(edit self, edit source: any RandomSource) -> Size fail
 
 // The UCB1 rule: a move's estimate, plus a bonus that grows while the move is neglected. Moves that
 // are proven worse than another are left out, and so are settled ones, unless only those remain.
-inline fn Node.most_urgent_child(self, mover: Size, exploration: F64) -> Size {
+fn Node.most_urgent_child(self, mover: Size, exploration: F64) -> Size {
   here = @bounds(mover)
   log_visits = F64(@visits).ln()
   @children.find_max_by(child => {

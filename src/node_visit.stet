@@ -1,7 +1,10 @@
 // One playout's way down the tree, and what it's counted for on the way back.
 //
-// The steps that run at every level are inlined into `visit`, and those that run once for each
-// playout aren't. A deep tree then takes few calls and little stack.
+// A processor only predicts its latest few dozen returns, so in a deep tree each call of `visit`
+// costs more than its instructions suggest. The steps that run at every level are inlined into it,
+// and the compiler then inlines it into itself, so that one call covers two levels. It may not if
+// `most_urgent_child` is inlined too, or if `visit_child` is called from only one place, and a deep
+// search can then take 40% longer. So time any change here with bench/compare.py.
 part of node
 
 // Sends one playout down from this node, whose position it starts in, and returns whether this
