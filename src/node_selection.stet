@@ -51,8 +51,7 @@ fn Node.is_settled_for(self, mover: Size, before: Bounds) -> Bool {
 
 // A settled child that pays the mover all that it can be sure of here.
 inline fn Node.best_settled_child(self, mover: Size) -> read Node<Move>? {
-  if @proven.is_empty() { return none }
-  here = @proven[mover]
+  here = @bounds(mover)
   @children.first_where(child => {
     child.is_settled_for(mover, here) and child.bounds(mover).low == here.low
   })

@@ -184,6 +184,8 @@ inline fn Node.pay_for_better_move(
   explored: Size,
   edit playout: Playout<any Game of Move>,
 ) {
+  // A move that's sure of as much as any other can't look worse.
+  if @proven.is_empty() or @children[explored].bounds(mover).low >= @proven[mover].low { return }
   settled = @best_settled_child(mover) else return
   if settled.bounds(mover).low > @children[explored].estimate(mover) {
     playout.pay(player => settled.estimate(player))
