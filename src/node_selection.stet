@@ -30,16 +30,27 @@ inline fn Node.draw_child(edit self, edit source: any RandomSource) -> Size fail
   @children.size
 }
 
-// The UCB1 rule: a move's estimate, plus a bonus that grows while the move is neglected. Moves that
-// are proven worse than another are left out, and so are settled ones, unless only those remain.
+// Moves that are proven worse than another are left out, and so are settled ones, unless only those
+// remain. There are none of either until something is proven.
 fn Node.most_urgent_child(self, mover: Size, exploration: F64) -> Size {
-  here = @bounds(mover)
   log_visits = F64(@visits).ln()
-  @children.find_max_by(child => {
-    bonus = exploration * (log_visits / F64(child.visits)).sqrt()
-    is_worse = child.bounds(mover).high < here.low
-    (not is_worse, not child.is_settled_for(mover, here), child.estimate(mover) + bonus)
-  }) else panic("a node whose moves have all been tried has a child")
+  index = if @proven.is_empty() {
+    @children.find_max_by(child => child.urgency(mover, exploration, log_visits))
+  } else {
+    here = @proven[mover]
+    @children.find_max_by(child => {
+      is_worse = child.bounds(mover).high < here.low
+      is_settled = child.is_settled_for(mover, here)
+      (not is_worse, not is_settled, child.urgency(mover, exploration, log_visits))
+    })
+  }
+
+  index else panic("a node whose moves have all been tried has a child")
+}
+
+// The UCB1 rule: a move's estimate, plus a bonus that grows while the move is neglected.
+inline fn Node.urgency(self, mover: Size, exploration: F64, log_parent_visits: F64) -> F64 {
+  @estimate(mover) + exploration * (log_parent_visits / F64(@visits)).sqrt()
 }
 
 // Whether the move to this node needs no more playouts, given the mover's bounds before it. While
